@@ -98,4 +98,4 @@ pub fn Hill.x_at(self, meters: F64) -> F64 {
   x
 }
 
-pub fn Hill.gate_x(self, gate: Gate) -> F64 { -@size() * (0.46 + 0.01 * F64(gate)) }
+pub fn Hill.gate_x(self, gate: Gate) -> F64 { -@size() * (0.45 + 0.007 * F64(gate)) }

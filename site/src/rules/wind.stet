@@ -34,11 +34,14 @@ pub fn Pocket.rise_at(self, x: F64) -> F64 {
   F64(@rise) / 100.0 * closeness * closeness
 }
 
+// A headwind follows the hill, which is why it carries a jumper further.
+const up_the_slope = Vector { x: -0.8, y: 0.6 }
+
 // The air's velocity, in meters a second.
 pub fn Wind.at(self, x: F64) -> Vector {
   var rise = 0.0
   for pocket in @pockets { rise += pocket.rise_at(x) }
-  Vector { x: -F64(@headwind) / 100.0, y: rise }
+  up_the_slope * (F64(@headwind) / 100.0) + Vector { y: rise }
 }
 
 pub fn Wind.label(self) -> Text {

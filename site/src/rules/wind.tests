@@ -17,9 +17,10 @@ test "hills of the same size have their own pockets" {
   expect places(Wind.for_round(hill, 0)) != places(Wind.for_round(Hill { ..hill, number: 2 }, 0))
 }
 
-test "air rises only in a pocket, and a headwind blows uphill" {
-  wind = Wind { headwind: 50, pockets: [Pocket { x: 40, radius: 8, rise: 300 }] }
-  expect wind.at(40.0) == Vector { x: -0.5, y: 3.0 }
+test "a headwind blows up the slope, and a pocket fades to nothing at its edges" {
+  expect Wind { headwind: 50 }.at(0.0) == Vector { x: -0.4, y: 0.3 }
+  wind = Wind { pockets: [Pocket { x: 40, radius: 8, rise: 300 }] }
+  expect wind.at(40.0) == Vector { y: 3.0 }
   expect wind.at(44.0).y == 1.6875
   expect wind.at(31.0).y == 0.0 and wind.at(48.0).y == 0.0
 }
