@@ -60,6 +60,8 @@ pub fn Motion.lands_within(self, seconds: F64, hill: Hill) -> Bool {
   not @is_on_inrun() and ahead.y <= hill.snow_height(ahead.x)
 }
 
+pub fn Motion.is_torn(self) -> Bool { @body.airflow() == :torn or @skis.airflow() == :torn }
+
 pub fn Motion.can_spring(self) -> Bool { @sprang_at is none and @position.x.abs() < spring_reach }
 
 pub fn Motion.next(self, conditions: Conditions, control: Control) -> Motion {

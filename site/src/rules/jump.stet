@@ -1,0 +1,62 @@
+// One jump, from the gate to the judges' marks. The player and the computer both jump through
+// `Jump.advance`, which is the only way to add to a path or to get an outcome.
+import ./distance { Distance }
+import ./flight { Conditions, Control, Motion }
+import ./scoring { Landing, Outcome }
+
+// The landing begins so many seconds before the snow. Standing up tears the air from the body, so
+// the judges count no wobbles from then on.
+pub const landing_seconds = 0.45
+
+// How upright the body has to be at the snow, in degrees from level.
+pub const telemark_pitch = 40.0
+const two_footed_pitch = 15.0
+
+const ticks_per_wobble = 10
+
+pub type Jump {
+  pub readonly conditions: Conditions,
+  pub readonly now: Motion,
+  // The motion at each tick before `now`.
+  pub readonly past: List<Motion> = [],
+  pub readonly outcome: Outcome? = none,
+}
+
+pub fn Jump.new(conditions: Conditions) -> Jump {
+  claim result.conditions == conditions
+  claim identical(result.now, flight.at_gate(conditions))
+
+  Jump { conditions, now: flight.at_gate(conditions) }
+}
+
+pub fn Jump.advance(edit self, control: Control) {
+  // A jump is flown to its end in the conditions that it began in, and then never changes.
+  claim @conditions == old @conditions
+  claim if old @outcome is none {
+    identical(@now, (old @now).next(@conditions, control))
+  } else {
+    identical(self, old self)
+  }
+
+  if @outcome is not none { return }
+  @past.push(@now)
+  @now = @now.next(@conditions, control)
+  if @now.has_landed(@conditions.hill) { @outcome = @judged() }
+}
+
+fn Jump.judged(self) -> Outcome {
+  Outcome {
+    distance: Distance.measure(@conditions.hill.meters_at(@now.position.x)),
+    landing: landing_at(@now.body.pitch),
+    wobbles: @past.count(motion => motion.is_torn() and not @is_landing(motion)) / ticks_per_wobble,
+  }
+}
+
+pub fn Jump.is_landing(self, motion: Motion) -> Bool {
+  motion.lands_within(landing_seconds, @conditions.hill)
+}
+
+fn landing_at(body_pitch: F64) -> Landing {
+  if body_pitch >= telemark_pitch { return :telemark }
+  if body_pitch >= two_footed_pitch { :two_footed } else { :fall }
+}
