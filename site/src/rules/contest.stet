@@ -1,0 +1,66 @@
+// A contest of several rounds on one hill, and its standings.
+import ./hill { Hill }
+import ./jump { Jump }
+import ./jumpers { Jumper }
+import ./jury
+import ./round { Round }
+import ./scoring { Tenths }
+
+pub const round_count = 3
+
+// The last of `rounds` is the one that's being flown, or has just been.
+pub type Contest { pub readonly hill: Hill, pub readonly rounds: List<Round> }
+  claim 1 <= @rounds.size <= round_count
+  claim every held in @rounds { held.conditions.hill == @hill }
+  // No round is skipped, and the gate never goes back up.
+  claim every i in 1..@rounds.size {
+    @rounds[i - 1].is_over() and @rounds[i].conditions.gate <= @rounds[i - 1].conditions.gate
+  }
+
+pub fn Contest.new(hill: Hill) -> Contest {
+  Contest { hill, rounds: [Round(hill, 0, jury.opening_gate)] }
+}
+
+pub fn Contest.current(self) -> read Round { @rounds[@rounds.size - 1] }
+
+pub fn Contest.is_over(self) -> Bool { @rounds.size == round_count and @current().is_over() }
+
+pub fn Contest.record(edit self, flown: Jump) -> Bool { @rounds[@rounds.size - 1].record(flown) }
+
+// Does nothing until the player has jumped, or after the last round.
+pub fn Contest.begin_next_round(edit self) {
+  if not @current().is_over() or @is_over() { return }
+  @rounds.push(Round(@hill, @rounds.size, @current().conditions.gate))
+}
+
+pub fn Contest.total_of(self, jumper: Jumper) -> Tenths {
+  @rounds.sum(held => held.points_of(jumper))
+}
+
+pub data Standing { jumper: Jumper, total: Tenths, place: Int }
+
+// Lists every jumper, best first.
+pub fn Contest.standings(self) -> List<Standing> {
+  claim is_permutation(result.map(row => row.jumper), Jumper.all)
+  claim every row in result { row.total == @total_of(row.jumper) }
+  claim every row in result {
+    row.place == 1 + Jumper.all.count(other => @total_of(other) > row.total)
+  }
+
+  claim every i in 1..result.size { result[i - 1].place <= result[i].place }
+  claim every a in result {
+    every b in result {
+      (a.total == b.total) == (a.place == b.place) and (a.total > b.total) == (a.place < b.place)
+    }
+  }
+
+  totals = Jumper.all.map(jumper => @total_of(jumper))
+  places = scoring.places(totals)
+  rows = List.filled_by(totals.size, i => Standing {
+    jumper: Jumper.all[i],
+    total: totals[i],
+    place: places[i],
+  })
+
+  rows.sorted_by(row => row.place)
+}
