@@ -1,0 +1,60 @@
+// Plays a jump out against the real clock: quickly down the inrun, and slowly through the air.
+import ./rules/flight { Conditions, Control, Motion, tick }
+import ./rules/jump { Jump }
+import ./rules/wing { Wing }
+
+// Seconds of the jumper's time for each real one.
+const inrun_pace = 1.7
+const flight_pace = 0.28
+
+// `owed` is the jumper's time that hasn't yet made up a whole tick.
+pub type Playback {
+  pub readonly jump: Jump,
+  pub readonly since_landing: F64 = 0.0,
+  owed: F64 = 0.0,
+}
+
+pub fn Playback.new(conditions: Conditions) -> Playback { Playback { jump: Jump(conditions) } }
+
+// Ticks have a fixed length, so the same controls give the same jump at any frame rate.
+pub fn Playback.play(edit self, real_seconds: F64, control: fn(Motion) -> Control) {
+  if @has_landed() {
+    @since_landing += real_seconds
+    return
+  }
+
+  @owed += real_seconds * pace_at(@jump.now.position.x)
+  while @owed >= tick {
+    @jump.advance(control(@jump.now))
+    @owed -= tick
+  }
+}
+
+pub fn Playback.has_landed(self) -> Bool { @jump.outcome is not none }
+
+// Time has finished slowing before the lip is in reach, so that a spring can be timed.
+fn pace_at(x: F64) -> F64 {
+  mix(flight_pace, inrun_pace, ((-x - flight.spring_reach - 2.0) / 28.0).clamp(0.0, 1.0))
+}
+
+// What to draw. A tick lasts about two frames in the air, so this lies between the last two.
+pub fn Playback.shown(self) -> Motion {
+  if @has_landed() { return @coasting() }
+  (before, now) = (@jump.past.last() else @jump.now, @jump.now)
+  share = @owed / tick
+  Motion {
+    ..now,
+    position: before.position + (now.position - before.position) * share,
+    body: Wing { ..now.body, pitch: mix(before.body.pitch, now.body.pitch, share) },
+    skis: Wing { ..now.skis, pitch: mix(before.skis.pitch, now.skis.pitch, share) },
+  }
+}
+
+// After landing, the jumper glides down to the level outrun and stops there.
+fn Playback.coasting(self) -> Motion {
+  hill = @jump.conditions.hill
+  x = mix(1.7 * hill.size(), @jump.now.position.x, (-@since_landing / 7.0).exp())
+  Motion { ..@jump.now, position: hill.snow_at(x) }
+}
+
+fn mix(from: F64, to: F64, share: F64) -> F64 { from + (to - from) * share }
