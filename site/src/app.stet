@@ -20,7 +20,8 @@ fn show_trial(canvas: HTMLCanvasElement) {
     size = Vector { x: F64(width), y: F64(height) }
     pen = pen_for(canvas, size) else continue
     camera = Camera.following(trial.shown().position, size, Vector { x: 0.4, y: 0.42 })
-    scene.draw(pen, camera, trial, now / 1000.0)
+    scene.draw_hill(pen, camera, trial, now / 1000.0)
+    scene.draw_jumper(pen, camera, trial, "#ffa53d", now / 1000.0)
   }
 }
 

@@ -11,7 +11,7 @@ const across = Vector { x: 1.3, y: 1.3 }
 
 // Where the forest gives way to the crowd, as a share of the hill's size.
 const crowd_from = 0.72
-const coats: List<Text> = ["#e8574f", "#f3c04d", "#4fb0e8", "#7ed39b", "#c98bdc", "#f2f2f2"]
+const coats: List<Text> = ["#7d3550", "#7f6a4c", "#2f5a8f", "#356b6b", "#5f4a8c", "#6b7299"]
 
 pub fn draw(pen: Pen, camera: Camera, conditions: Conditions, clock: F64) {
   hill = conditions.hill
@@ -139,6 +139,6 @@ fn draw_crowd(pen: Pen, camera: Camera, hill: Hill, clock: F64) {
     chest = foot + Vector { y: 0.6 + 0.5 * scatter(i, 9.0) + hop }
     coat = coats[(scatter(i, 10.0) * F64(coats.size)).to_int_clamped(0, coats.size - 1)]
     line(pen, [camera.project(foot), camera.project(chest)], coat, camera.scale * 0.55)
-    disc(pen, camera.project(chest + Vector { y: 0.5 }), camera.scale * 0.2, "#e9c9ae")
+    disc(pen, camera.project(chest + Vector { y: 0.5 }), camera.scale * 0.2, "#a8909a")
   }
 }
