@@ -1,35 +1,26 @@
-import browser
-import ./picture/camera { Camera }
-import ./picture/pen { pen_for }
-import ./picture/scene
-import ./playback { Playback }
-import ./rules/contest { Contest }
-import ./rules/hill { Hill }
-import ./rules/jury
-import ./rules/vector { Vector }
-
-fn show_trial(canvas: HTMLCanvasElement) {
-  conditions = Contest(Hill.numbered(1)).current().conditions
-  var trial = Playback(conditions)
-  var last_frame = await Window.next_frame()
-  loop {
-    now = await Window.next_frame()
-    trial.play((now - last_frame) / 1000.0, motion => jury.trial_pilot.control(motion, conditions))
-    last_frame = now
-    (width, height) = Window.size()
-    size = Vector { x: F64(width), y: F64(height) }
-    pen = pen_for(canvas, size) else continue
-    camera = Camera.following(trial.shown().position, size, Vector { x: 0.4, y: 0.42 })
-    scene.draw_hill(pen, camera, trial, now / 1000.0)
-    scene.draw_jumper(pen, camera, trial, "#ffa53d", now / 1000.0)
-  }
-}
+// A ski jump that's flown with the pointer. This file picks the screen and hears the keys.
+import ./controls
+import ./game
+import ./views/hud { Hud }
+import ./views/stage { Stage }
 
 view Page() {
-  <canvas
-    class="stage"
-    role="img"
-    aria-label="The hill"
-    on.mount={await show_trial(element)}
-  ></canvas>
+  <main class="dark" on.keydown={press(event)} on.keyup={controls.release(event.key)}>
+    <Stage/>
+    match game.phase {
+      :briefing => <button class="panel" autofocus on.click={game.start_jump()}>"Jump"</button>
+      :jumping => <Hud/>
+    }
+  </main>
+}
+
+fn press(event: KeyEvent) {
+  if game.phase != :jumping or game.shown.has_landed() { return }
+  match event.key {
+    "ArrowUp" | "ArrowDown" | "ArrowLeft" | "ArrowRight" => controls.hold(event.key)
+    " " => if not event.repeat { game.spring() }
+    else => return
+  }
+
+  event.prevent_default()
 }

@@ -16,6 +16,13 @@ pub type Playback {
 
 pub fn Playback.new(conditions: Conditions) -> Playback { Playback { jump: Jump(conditions) } }
 
+// Skips the inrun, where there's nothing to steer, as far as the first place to spring.
+pub fn Playback.from_lip(conditions: Conditions) -> Playback {
+  var skipped = Jump(conditions)
+  while not skipped.now.can_spring() { skipped.advance(Control { body: 0.0, skis: 0.0 }) }
+  Playback { jump: skipped }
+}
+
 // Ticks have a fixed length, so the same controls give the same jump at any frame rate.
 pub fn Playback.play(edit self, real_seconds: F64, control: fn(Motion) -> Control) {
   if @has_landed() {
@@ -32,13 +39,15 @@ pub fn Playback.play(edit self, real_seconds: F64, control: fn(Motion) -> Contro
 
 pub fn Playback.has_landed(self) -> Bool { @jump.outcome is not none }
 
+pub fn Playback.is_landing(self) -> Bool { @jump.is_landing(@jump.now) }
+
 // Time has finished slowing before the lip is in reach, so that a spring can be timed.
 fn pace_at(x: F64) -> F64 {
   mix(flight_pace, inrun_pace, ((-x - flight.spring_reach - 2.0) / 28.0).clamp(0.0, 1.0))
 }
 
 // What to draw. A tick lasts about two frames in the air, so this lies between the last two.
-pub fn Playback.shown(self) -> Motion {
+pub fn Playback.motion(self) -> Motion {
   if @has_landed() { return @coasting() }
   (before, now) = (@jump.past.last() else @jump.now, @jump.now)
   share = @owed / tick

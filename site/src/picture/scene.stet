@@ -20,7 +20,7 @@ pub fn draw_hill(pen: Pen, camera: Camera, playback: Playback, clock: F64) {
 }
 
 pub fn draw_jumper(pen: Pen, camera: Camera, playback: Playback, suit: Str, clock: F64) {
-  (motion, hill) = (playback.shown(), playback.jump.conditions.hill)
+  (motion, hill) = (playback.motion(), playback.jump.conditions.hill)
   lens = figure.close_up(camera, motion.position)
   if playback.jump.outcome is some(outcome) {
     draw_spray(pen, lens, hill.snow_degrees(motion.position.x), playback.since_landing)

@@ -1,0 +1,56 @@
+// The state of the page: the contest, which screen is up, and the jump that's being shown.
+import ./controls
+import ./playback { Playback }
+import ./rules/contest { Contest }
+import ./rules/flight { Control }
+import ./rules/hill { Hill }
+import ./rules/jury
+
+pub type Phase = briefing | jumping
+
+// How long the trial jumper glides on before the replay starts again, in seconds.
+const replay_gap = 3.0
+
+pub var competition = Contest(Hill.numbered(1))
+pub var phase = Phase.briefing
+
+// This is the player's jump while they're jumping, and otherwise a replay of the jury's trial.
+pub var shown = trial_replay()
+
+// A press is kept until a tick has used it, since a frame in slow motion may have no tick.
+var wants_spring = false
+
+pub live conditions = @competition.current().conditions
+
+fn trial_replay() -> Playback { Playback.from_lip(@competition.current().conditions) }
+
+pub fn start_jump() {
+  controls.reset()
+  @shown = Playback(@conditions)
+  @wants_spring = false
+  @phase = :jumping
+}
+
+pub fn spring() { @wants_spring = true }
+
+pub fn advance(seconds: F64) {
+  match @phase {
+    :briefing => replay_trial(seconds)
+    :jumping => fly(seconds)
+  }
+}
+
+fn replay_trial(seconds: F64) {
+  given = @conditions
+  @shown.play(seconds, motion => jury.trial_pilot.control(motion, given))
+  if @shown.since_landing > replay_gap { @shown = trial_replay() }
+}
+
+fn fly(seconds: F64) {
+  controls.apply_keys(seconds, @shown.is_landing())
+  control = Control { ..controls.pointer.pose(), springs: @wants_spring }
+  ticks_before = @shown.jump.past.size
+  @shown.play(seconds, _ => control)
+  if @shown.jump.past.size == ticks_before { return }
+  @wants_spring = false
+}

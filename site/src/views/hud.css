@@ -1,0 +1,34 @@
+/* The pointer flies the jumper, so it has to reach the canvas through all of this. */
+.hud {
+  position: fixed;
+  inset: 0;
+  display: flex;
+  flex-direction: column;
+  align-items: center;
+  gap: 0.5rem;
+  padding: 1rem;
+  pointer-events: none;
+  user-select: none;
+}
+
+.odometer {
+  font-size: clamp(2rem, 7vmin, 3.5rem);
+  font-style: italic;
+  font-weight: 800;
+  font-variant-numeric: tabular-nums;
+  line-height: 1.1;
+  text-shadow: 0 2px 12px #0b1030;
+}
+
+.cue { padding: 0.4rem 1.1rem; border-radius: 2rem; background: #0b1030cc; font-size: 1.1rem; font-weight: 600; text-align: center }
+.cue:empty { opacity: 0 }
+.cue.urgent { background: #ffe45c; color: #0b1030; font-size: 1.5rem }
+
+.gauges { display: grid; grid-template-columns: 1fr 1fr; gap: 1.25rem; width: min(34rem, 100%); margin-top: auto; padding: 0.75rem 1rem 1.1rem }
+.gauge { display: flex; flex-wrap: wrap; justify-content: space-between; gap: 0.5rem 0; font-size: 0.875rem }
+
+.track { position: relative; width: 100%; height: 8px; border-radius: 4px; background: linear-gradient(to right, #9aa8d0 20%, #63d8ff 20%) }
+.track div { position: absolute; top: 0; right: 0; bottom: 0; border-radius: 0 4px 4px 0 }
+.edge { background: #ffe45c }
+.past { background: #ff4d6d }
+.track .needle { top: -5px; bottom: -5px; width: 6px; margin-left: -3px; border-radius: 3px; background: white; box-shadow: 0 0 0 2px #0b1030 }

@@ -1,0 +1,50 @@
+// The canvas that fills the window, and the loop that moves and paints it.
+import browser
+import ../controls
+import ../game
+import ../picture/camera { Camera }
+import ../picture/pen { pen_for }
+import ../picture/scene
+import ../rules/jumpers { Jumper }
+import ../rules/vector { Vector }
+
+// A long gap between frames counts as this many seconds, so that a hiccup can't ruin a flight.
+const longest_frame = 0.2
+const trial_suit = "#b9c6f2"
+
+pub view Stage() {
+  <canvas
+    class="stage"
+    role="img"
+    aria-label="A ski jumper on the hill, with ribbons of air along the body and the skis"
+    on.pointermove={controls.follow(event)}
+    on.pointerdown={if event.button == 0 { game.spring() }}
+    on.mount={await animate(element)}
+  ></canvas>
+}
+
+fn animate(canvas: HTMLCanvasElement) {
+  var last_frame = await Window.next_frame()
+  loop {
+    now = await Window.next_frame()
+    game.advance(min((now - last_frame) / 1000.0, longest_frame))
+    last_frame = now
+    paint(canvas, now / 1000.0)
+  }
+}
+
+fn paint(canvas: HTMLCanvasElement, clock: F64) {
+  (width, height) = Window.size()
+  size = Vector { x: F64(width), y: F64(height) }
+  pen = pen_for(canvas, size) else return
+  camera = Camera.following(game.shown.motion().position, size, framing(size))
+  suit = if game.phase == :briefing { trial_suit } else { Jumper.you.color }
+  scene.draw_hill(pen, camera, game.shown, clock)
+  scene.draw_jumper(pen, camera, game.shown, suit, clock)
+}
+
+// Keeps the jumper clear of the briefing, which is at the left or, on a phone, at the bottom.
+fn framing(size: Vector) -> Vector {
+  if game.phase != :briefing { return Vector { x: 0.33, y: 0.44 } }
+  if size.x > 700.0 { Vector { x: 0.66, y: 0.42 } } else { Vector { x: 0.45, y: 0.2 } }
+}
