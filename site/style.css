@@ -8,6 +8,7 @@
 }
 
 body { background: #0e1440 }
+h1, h2, h3, p { margin: 0 }
 
 .stage { position: fixed; inset: 0; width: 100%; height: 100%; touch-action: none; cursor: crosshair }
 
@@ -16,6 +17,15 @@ body { background: #0e1440 }
   position: relative;
   border: 1px solid #ffffff22;
   border-radius: 1rem;
-  background: #0b1030e6;
+  background: #0b1030f5;
   box-shadow: 0 1rem 3rem #05081a66;
 }
+
+/* A row of labeled figures. */
+.facts { display: flex; justify-content: space-between; gap: 1rem; margin: 0; padding: 0.6rem 0; border-block: 1px solid #ffffff22 }
+.facts div { display: block }
+.facts dt { font-size: 0.75rem; color: var(--muted-foreground) }
+.facts dd { margin: 0; font-size: 1.1rem; font-weight: 600 }
+
+.actions { display: flex; gap: 0.6rem }
+.actions button { flex: 1 1 auto; min-height: 2.75rem; font-size: 1rem; white-space: nowrap }

@@ -6,7 +6,7 @@ import ./rules/flight { Control }
 import ./rules/hill { Hill }
 import ./rules/jury
 
-pub type Phase = briefing | jumping
+pub type Phase = briefing | jumping | results
 
 // How long the trial jumper glides on before the replay starts again, in seconds.
 const replay_gap = 3.0
@@ -31,12 +31,30 @@ pub fn start_jump() {
   @phase = :jumping
 }
 
+pub fn show_results() { @phase = :results }
+
+pub fn next_round() {
+  @competition.begin_next_round()
+  show_briefing()
+}
+
+pub fn start_over() {
+  @competition = Contest(@competition.hill)
+  show_briefing()
+}
+
+fn show_briefing() {
+  @shown = trial_replay()
+  @phase = :briefing
+}
+
 pub fn spring() { @wants_spring = true }
 
 pub fn advance(seconds: F64) {
   match @phase {
     :briefing => replay_trial(seconds)
     :jumping => fly(seconds)
+    :results => return
   }
 }
 
@@ -53,4 +71,7 @@ fn fly(seconds: F64) {
   @shown.play(seconds, _ => control)
   if @shown.jump.past.size == ticks_before { return }
   @wants_spring = false
+  if @shown.has_landed() and not @competition.record(@shown.jump) {
+    panic("the player jumps once a round, in its conditions")
+  }
 }

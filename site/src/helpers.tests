@@ -17,3 +17,14 @@ pub fn point(tab: BrowserTab, x: F64, y: F64) { tab.point_at(css(".stage"), x * 
 pub fn wait_for_lip(tab: BrowserTab) {
   expect becomes_true(10s, () => tab.count(css(".gauge")) == 2)
 }
+
+pub fn wait_for_marks(tab: BrowserTab) {
+  expect becomes_true(40s, () => tab.count(css(".marks")) == 1)
+}
+
+// Jumps without touching the controls, and goes on to the standings.
+pub fn play_round(tab: BrowserTab) {
+  tab.click("Jump")
+  wait_for_marks(tab)
+  tab.click("See the standings")
+}

@@ -62,7 +62,8 @@ pub fn Playback.motion(self) -> Motion {
 // After landing, the jumper glides down to the level outrun and stops there.
 fn Playback.coasting(self) -> Motion {
   hill = @jump.conditions.hill
-  x = mix(1.7 * hill.size(), @jump.now.position.x, (-@since_landing / 7.0).exp())
+  share_left = (-@since_landing / 16.0 - (@since_landing / 7.0).powi(2)).exp()
+  x = mix(1.7 * hill.size(), @jump.now.position.x, share_left)
   Motion { ..@jump.now, position: hill.snow_at(x) }
 }
 

@@ -1,7 +1,6 @@
 // The open air: pockets of rising wind, and the snow that drifts by.
 import browser
 import ../rules/flight { Conditions }
-import ../rules/hill { Hill }
 import ../rules/vector { Vector }
 import ../rules/wind { Pocket }
 import ./camera { Camera }

@@ -1,4 +1,5 @@
 // A contest of several rounds on one hill, and its standings.
+import fields
 import ./hill { Hill }
 import ./jump { Jump }
 import ./jumpers { Jumper }
@@ -38,6 +39,7 @@ pub fn Contest.total_of(self, jumper: Jumper) -> Tenths {
 }
 
 pub data Standing { jumper: Jumper, total: Tenths, place: Int }
+pub Standing is fields.Fields
 
 // Lists every jumper, best first.
 pub fn Contest.standings(self) -> List<Standing> {

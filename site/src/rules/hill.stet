@@ -1,6 +1,5 @@
 // The shape of a hill. Every hill has the same proportions, and its number decides its size.
 import random
-import ./scoring { KPoint }
 import ./vector { Vector }
 
 pub const last_hill_number = 9999
@@ -10,6 +9,9 @@ pub type HillNumber = Int where 1 <= it <= last_hill_number, "Choose a hill from
 pub const lowest_gate = 1
 pub const highest_gate = 20
 pub type Gate = Int where lowest_gate <= it <= highest_gate
+
+// A hill's par distance, in meters.
+type KPoint = Int where 90 <= it <= 180
 
 pub data Hill { number: HillNumber, name: Text, k_point: KPoint }
 

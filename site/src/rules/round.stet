@@ -59,7 +59,4 @@ pub fn Round.record(edit self, flown: Jump) -> Bool {
 pub fn Round.outcome_of(self, jumper: Jumper) -> Outcome? { @jumps.get(Int(jumper))?.outcome }
 
 // Someone who hasn't jumped has no points yet.
-pub fn Round.points_of(self, jumper: Jumper) -> Tenths {
-  outcome = @outcome_of(jumper) else return 0
-  outcome.points(@conditions.hill.k_point)
-}
+pub fn Round.points_of(self, jumper: Jumper) -> Tenths { @outcome_of(jumper)?.points() else 0 }

@@ -4,29 +4,23 @@ import ./distance { Distance }
 // Points are counted in tenths, so that two totals are either exactly equal or not.
 pub type Tenths = Int
 
-// A hill's par distance, in meters.
-pub type KPoint = Int where 90 <= it <= 180
-
-const points_at_k = 600
-const points_per_half_meter = 9
+// A jump earns a point for each meter, and up to 60 for style.
+const points_per_half_meter = 5
 const full_style = 600
 
-// The judges take off half a point for each wobble, which is a moment spent in torn air.
-const points_per_wobble = 5
+// A wobble is a moment spent in torn air.
+const points_per_wobble = 3
 const most_wobbles_counted = 30
 
 pub table Landing | label: Str   | penalty: Tenths {
   telemark        | "Telemark"   | 0
-  two_footed      | "Two-footed" | 60
-  fall            | "Fall"       | 210
+  two_footed      | "Two-footed" | 40
+  fall            | "Fall"       | 150
 }
 
 pub data Outcome { distance: Distance, landing: Landing, wobbles: Size }
 
-// Reaching the K point earns 60 points, and each meter more or less is worth 1.8.
-pub fn distance_points(distance: Distance, k_point: KPoint) -> Tenths {
-  max(0, points_at_k + (distance.half_meters - 2 * k_point) * points_per_half_meter)
-}
+pub fn Outcome.distance_points(self) -> Tenths { @distance.half_meters * points_per_half_meter }
 
 pub fn Outcome.style_points(self) -> Tenths {
   claim 0 < result <= 600
@@ -34,15 +28,11 @@ pub fn Outcome.style_points(self) -> Tenths {
   full_style - @landing.penalty - min(@wobbles, most_wobbles_counted) * points_per_wobble
 }
 
-pub fn Outcome.points(self, k_point: KPoint) -> Tenths {
-  claim result > 0
+pub fn Outcome.points(self) -> Tenths { @distance_points() + @style_points() }
 
-  distance_points(@distance, k_point) + @style_points()
-}
-
-pub proof fn flying_further_never_costs_points(outcome: Outcome, further: Distance, k: KPoint) {
-  require further.half_meters >= outcome.distance.half_meters
-  claim Outcome { ..outcome, distance: further }.points(k) >= outcome.points(k)
+pub proof fn flying_further_always_pays(outcome: Outcome, further: Distance) {
+  require further.half_meters > outcome.distance.half_meters
+  claim Outcome { ..outcome, distance: further }.points() > outcome.points()
 }
 
 pub fn points_label(points: Tenths) -> Text { (F64(points) / 10.0).to_fixed(1) }

@@ -2,20 +2,15 @@ fn jump_of(meters: F64, landing: Landing = :telemark, wobbles: Size = 0) -> Outc
   Outcome { distance: Distance.measure(meters), landing, wobbles }
 }
 
-test "a clean jump to the K point earns 120 points, and each meter is worth 1.8" {
-  expect jump_of(120.0).points(120) == 1200
-  expect jump_of(130.5).points(120) == 1389
-  expect jump_of(85.0).points(90) == 1110
-}
-
-test "a very short jump earns nothing for distance, and keeps its style points" {
-  expect jump_of(40.0).points(120) == 600
+test "a clean jump earns a point for each meter, and 60 for style" {
+  expect jump_of(130.5).points() == 1905
+  expect jump_of(40.0).points() == 1000
 }
 
 test "the judges take off points for the landing and for wobbles" {
-  expect jump_of(120.0, landing: :two_footed).style_points() == 540
-  expect jump_of(120.0, landing: :fall, wobbles: 3).style_points() == 375
-  expect jump_of(120.0, wobbles: 500).style_points() == 450
+  expect jump_of(120.0, landing: :two_footed).style_points() == 560
+  expect jump_of(120.0, landing: :fall, wobbles: 3).style_points() == 441
+  expect jump_of(120.0, wobbles: 500).style_points() == 510
 }
 
 test "equal totals share a place, and the next place is skipped" {

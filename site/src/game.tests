@@ -1,0 +1,55 @@
+import test_tabs { becomes_true, css, wait }
+import ./helpers { open_game, play_round, point, text_of, wait_for_marks }
+
+with test_tabs
+
+test "a contest runs for three rounds, and its totals add up" {
+  set_time_limit(3m)
+  tab = open_game()
+  expect text_of(tab, ".facts dd") == "1 of 3 | 13 | 0.1 m/s ahead"
+  expect text_of(tab, ".ruling")
+    == "The jury's trial jump from gate 14 went 131.5 m, past the K point, so the gate comes down to 13."
+  play_round(tab)
+  expect text_of(tab, "h1") == "You're 6th after round 1"
+  tab.click("Next round")
+  expect text_of(tab, ".facts dd") == "2 of 3 | 12 | 0.4 m/s ahead"
+  play_round(tab)
+  tab.click("Next round")
+  play_round(tab)
+  expect text_of(tab, "h1") == "You finish 6th" and not tab.is_visible("Next round")
+  expect tab.texts(css("tbody tr")) == [
+    "1 Ingrid 132.0 m 188.0 131.0 m 191.0 133.5 m 193.5 572.5",
+    "2 Oskar 128.5 m 188.5 126.5 m 185.0 129.0 m 188.4 561.9",
+    "3 Kenji 128.5 m 187.3 129.0 m 183.2 126.5 m 183.5 554.0",
+    "4 Mateja 121.0 m 177.0 114.0 m 170.0 120.0 m 180.0 527.0",
+    "5 Tuuli 107.0 m 167.0 102.0 m 162.0 103.0 m 163.0 492.0",
+    "6 You 82.5 m 130.7 80.5 m 129.0 79.5 m 127.7 387.4",
+  ]
+
+  tab.click("Play again")
+  expect text_of(tab, ".facts dd") == "1 of 3 | 13 | 0.1 m/s ahead"
+}
+
+test "the marks show the distance, the style and their sum" {
+  set_time_limit(2m)
+  tab = open_game()
+  tab.click("Jump")
+  wait_for_marks(tab)
+  expect text_of(tab, ".marks h2") == "82.5 m · Two-footed"
+
+  // Style is 60, less 4 for the landing and 0.3 for each of 26 wobbles.
+  expect text_of(tab, ".marks dd") == "82.5 | 48.2 | 130.7"
+}
+
+test "sweeping left when the page says to stand gives a telemark, and lying flat gives a fall" {
+  set_time_limit(2m)
+  (x, landing) = each((0.3, "Telemark"), (0.9, "Fall"))
+  tab = open_game()
+  tab.click("Jump")
+  point(tab, 0.9, 0.7)
+  expect becomes_true(40s, () => text_of(tab, ".cue") == "← Stand up to land")
+  wait(400ms)
+  point(tab, x, 0.7)
+  wait_for_marks(tab)
+  expect text_of(tab, ".marks h2").ends_with(landing)
+}

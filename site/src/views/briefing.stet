@@ -1,0 +1,46 @@
+// The card before each round, beside a replay of the jury's trial jump.
+import ../game
+import ../rules/contest { round_count }
+import ../rules/round { Round }
+
+pub view Briefing() {
+  live hill = game.competition.hill
+
+  <section class="briefing panel">
+    <h1>"Leaning on the Air"</h1>
+    <h2>"{@hill.name} " <small>"K {@hill.k_point} m"</small></h2>
+    <dl class="facts">
+      <div><dt>"Round"</dt><dd>"{game.competition.rounds.size} of {round_count}"</dd></div>
+      <div><dt>"Gate"</dt><dd>"{game.conditions.gate}"</dd></div>
+      <div><dt>"Wind"</dt><dd>{game.conditions.wind.label()}</dd></div>
+    </dl>
+    <p class="ruling muted">{ruling(game.competition.current())}</p>
+    <div class="actions">
+      <button class="primary" autofocus on.click={game.start_jump()}>"Jump"</button>
+    </div>
+    <HowToFly/>
+  </section>
+}
+
+fn ruling(held: Round) -> Text {
+  opening = "The jury's trial jump from gate {held.first_gate} went {held.first_trial.label()}"
+  if held.conditions.gate == held.first_gate { return "{opening}, so the gate stays." }
+  "{opening}, past the K point, so the gate comes down to {held.conditions.gate}."
+}
+
+pub view HowToFly() {
+  <ol class="how">
+    <li><b>"Spring."</b>" Click, tap or press Space at the lip."</li>
+    <li>
+      <b>"Lean."</b>
+      " Move right to lean forward, and down to lower the ski tips. Arrow keys work too."
+    </li>
+    <li>
+      <b>"Read the ribbons. "</b><em class="edge">"Gold"</em>" and shivering is the most lift. "
+      <em class="torn">"Red"</em>
+      " has torn away. Ease off in "
+      <em class="pocket">"rising air"</em>"."
+    </li>
+    <li><b>"Land."</b>" Sweep left to stand up just before the snow."</li>
+  </ol>
+}

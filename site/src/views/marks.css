@@ -1,0 +1,11 @@
+.marks {
+  position: fixed;
+  inset: auto 0 clamp(0.5rem, 7vh, 5rem);
+  display: grid;
+  gap: 0.9rem;
+  width: min(25rem, 100% - 1rem);
+  margin-inline: auto;
+  padding: 1.4rem;
+}
+
+h2 { font-size: 1.8rem }

@@ -1,0 +1,6 @@
+.standings :global(:is(td, th)) { padding: 0.2rem clamp(0.2rem, 1vw, 0.5rem); line-height: 1.2 }
+.standings :global(tr:has(.you)) { --row-background: #3a2f3a }
+
+@media (max-width: 480px) {
+  .standings :global(:is(td, th)) { font-size: 0.75rem }
+}
