@@ -43,10 +43,11 @@ pub Standing is fields.Fields
 
 // Lists every jumper, best first.
 pub fn Contest.standings(self) -> List<Standing> {
+  spec all_totals = Jumper.all.map(jumper => @total_of(jumper))
   claim is_permutation(result.map(row => row.jumper), Jumper.all)
   claim every row in result { row.total == @total_of(row.jumper) }
   claim every row in result {
-    row.place == 1 + Jumper.all.count(other => @total_of(other) > row.total)
+    row.place == 1 + all_totals.count(other => other > row.total)
   }
 
   claim every i in 1..result.size { result[i - 1].place <= result[i].place }
@@ -64,5 +65,6 @@ pub fn Contest.standings(self) -> List<Standing> {
     place: places[i],
   })
 
+  prove every row in rows { row.place == 1 + totals.count(other => other > row.total) }
   rows.sorted_by(row => row.place)
 }

@@ -1,0 +1,113 @@
+// Where a flight gained or lost distance.
+//
+// At each checkpoint we ask where the flight would have landed if the jury's trial jumper had taken
+// over there. At the gate that forecast is the trial's distance, and at the snow it's the flight's
+// own. So each change in the forecast is what that stretch of flying was worth.
+import ./distance { Distance }
+import ./flight { Conditions, Motion }
+import ./jump { Jump }
+import ./jury { trial_pilot }
+
+const ticks_per_checkpoint = 8
+
+// Air that rises faster than this, in meters a second, counts as being in a pocket.
+const pocket_rise = 0.5
+
+pub table Cause | gain: Str               | loss: Str {
+  takeoff       | "Strong takeoff"        | "Weak takeoff"
+  glide         | "Flew near the edge"    | "Flew too flat"
+  pocket        | "Rode the rising air"   | "Wasted the rising air"
+  torn          | "Brushed the limit"     | "The air tore away"
+  landing       | "Stretched the landing" | "Came down early"
+}
+
+// `meters` is how far down the hill it is, and `cause` is what was going on since the last one.
+pub data Checkpoint { meters: F64, height: F64, forecast: F64, cause: Cause }
+
+// A stretch between two checkpoints that has one cause, and the half meters that it was worth.
+pub data Swing { cause: Cause, from: Size, to: Size, half_meters: Int }
+
+pub data Story { checkpoints: List<Checkpoint>, swings: List<Swing> }
+
+pub fn Story.of_jump(flown: Jump) -> Story {
+  path = flown.past.filter(motion => not motion.is_on_inrun()) + [flown.now]
+  at_lip = checkpoint(path[0], flown.conditions, :takeoff)
+  from_gate = forecast(flight.at_gate(flown.conditions), flown.conditions)
+  var checkpoints: List<Checkpoint> = [Checkpoint { ..at_lip, meters: 0.0, forecast: from_gate }]
+  for span in path.chunks(ticks_per_checkpoint) {
+    checkpoints.push(checkpoint(span[span.size - 1], flown.conditions, cause_of(span, flown)))
+  }
+
+  Story { swings: swings_of(checkpoints), checkpoints }
+}
+
+fn checkpoint(motion: Motion, conditions: Conditions, cause: Cause) -> Checkpoint {
+  Checkpoint {
+    meters: conditions.hill.meters_at(motion.position.x),
+    height: max(0.0, motion.height(conditions.hill)),
+    forecast: forecast(motion, conditions),
+    cause,
+  }
+}
+
+fn forecast(from: Motion, conditions: Conditions) -> F64 {
+  var motion = from
+  while not motion.has_landed(conditions.hill) {
+    motion = motion.next(conditions, trial_pilot.control(motion, conditions))
+  }
+
+  conditions.hill.meters_at(motion.position.x)
+}
+
+fn cause_of(span: [Motion], flown: Jump) -> Cause {
+  x = span[0].position.x
+  if x < flight.spring_reach { return :takeoff }
+  if flown.is_landing(span[span.size - 1]) { return :landing }
+  if span.any(motion => motion.is_torn()) { return :torn }
+  if flown.conditions.wind.pockets.any(pocket => pocket.rise_at(x) > pocket_rise) { return :pocket }
+  :glide
+}
+
+fn Checkpoint.worth(self) -> Int { Distance.measure(@forecast).half_meters }
+
+fn swings_of(checkpoints: [Checkpoint]) -> List<Swing> {
+  require checkpoints.size > 0
+
+  // Every half meter between the first forecast and the last is in some swing.
+  claim result.sum(swing => swing.half_meters)
+    == checkpoints[checkpoints.size - 1].worth() - checkpoints[0].worth()
+  claim every swing in result { is_true_to(swing, checkpoints) }
+
+  var swings = List<Swing>(), from: Size = 0
+  for to in 1..checkpoints.size {
+    invariant swings.sum(swing => swing.half_meters)
+      == checkpoints[from].worth() - checkpoints[0].worth()
+    invariant from < to and (to < checkpoints.size or from == to - 1)
+
+    cause = checkpoints[to].cause
+    if to + 1 < checkpoints.size and checkpoints[to + 1].cause == cause { continue }
+    half_meters = checkpoints[to].worth() - checkpoints[from].worth()
+    if half_meters != 0 { swings.push(Swing { cause, from, to, half_meters }) }
+    from = to
+  }
+
+  swings
+}
+
+spec fn is_true_to(swing: Swing, checkpoints: [Checkpoint]) -> Bool {
+  swing.from < swing.to < checkpoints.size
+    and swing.half_meters != 0
+    and swing.half_meters == checkpoints[swing.to].worth() - checkpoints[swing.from].worth()
+}
+
+pub fn Swing.is_gain(self) -> Bool { @half_meters > 0 }
+
+pub fn Swing.label(self) -> Text {
+  if @is_gain() { @cause.gain } else { @cause.loss }
+}
+
+// A gain or a loss in meters, such as "+1.5" or "−12.0".
+pub fn change_label(half_meters: Int) -> Text {
+  sign = if half_meters < 0 { "−" } else { "+" }
+  "{sign}{(F64(half_meters).abs() / 2.0).to_fixed(1)}"
+}

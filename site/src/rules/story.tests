@@ -1,0 +1,57 @@
+import ./hill { Hill }
+import ./pilot { Pilot }
+import ./round { Round }
+import ./wind { Pocket, Wind }
+
+const given = Conditions {
+  hill: Hill { number: 1, name: "Test", k_point: 120 },
+  gate: 12,
+  wind: Wind { pockets: [Pocket { x: 60, radius: 10, rise: 300 }] },
+}
+
+// The story of a jump that's flown as the trial was, except between two values of x.
+fn story_with(stand_in: Pilot, from: F64, to: F64) -> Story {
+  var flown = Jump(given)
+  while flown.outcome is none {
+    flying = if from <= flown.now.position.x < to { stand_in } else { trial_pilot }
+    flown.advance(flying.control(flown.now, given))
+  }
+
+  Story.of_jump(flown)
+}
+
+fn labels(told: Story) -> List<Text> { told.swings.map(swing => swing.label()) }
+
+test "a jump that's flown just as the trial was has no gains or losses" {
+  expect Story.of_jump(trial_pilot.fly(given)).swings.is_empty()
+}
+
+test "each kind of flying is given its own name" {
+  expect labels(story_with(Pilot { margin: 7.0, springs_at: 99.0 }, -99.0, 10.0))
+    == ["Weak takeoff"]
+  expect labels(story_with(Pilot { margin: 1.0 }, 15.0, 40.0)) == ["Flew near the edge"]
+  expect labels(story_with(Pilot { margin: 15.0 }, 15.0, 40.0)) == ["Flew too flat"]
+  expect labels(story_with(Pilot { margin: 1.0 }, 55.0, 66.0)) == ["Rode the rising air"]
+  expect labels(story_with(Pilot { margin: 7.0, stands_at: 0.45 }, 80.0, 999.0))
+    == ["Came down early"]
+}
+
+test "a loss is marked where the mistake was made" {
+  told = story_with(Pilot { margin: -3.0 }, given.hill.x_at(25.0), given.hill.x_at(32.0))
+  expect labels(told) == ["The air tore away"]
+  expect 23.0 < told.checkpoints[told.swings[0].from].meters < 28.0
+
+  // The air takes some meters more to cling again.
+  expect 32.0 < told.checkpoints[told.swings[0].to].meters < 42.0
+}
+
+test "the swings add up to the recorded distance less the trial's" {
+  held = Round(Hill.numbered(each(1..=8)), 0, 14)
+  trial = held.trial.outcome else panic("no landing")
+  for flown in held.jumps {
+    gained = Story.of_jump(flown).swings.sum(swing => swing.half_meters)
+    expect flown.outcome?.distance.half_meters == trial.distance.half_meters + gained
+  }
+}
+
+expect change_label(3) == "+1.5" and change_label(-24) == "−12.0"
