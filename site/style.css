@@ -7,6 +7,14 @@
   --font-heading: "Iowan Old Style", "Palatino Linotype", Georgia, "Liberation Serif", serif;
 }
 
+/* The page is always dark, and its panels take their color from the night sky. */
+main.dark {
+  --background: #0b1030;
+  --card: #0b1030;
+  --popover: #0b1030;
+  --muted-foreground: #aab4d8;
+}
+
 body { background: #0e1440 }
 h1, h2, h3, p { margin: 0 }
 
@@ -17,7 +25,7 @@ h1, h2, h3, p { margin: 0 }
   position: relative;
   border: 1px solid #ffffff22;
   border-radius: 1rem;
-  background: #0b1030f5;
+  background: var(--background);
   box-shadow: 0 1rem 3rem #05081a66;
 }
 

@@ -28,3 +28,21 @@ pub fn play_round(tab: BrowserTab) {
   wait_for_marks(tab)
   tab.click("See the standings")
 }
+
+// Flies a decent jump on hill 1, by sliding the mouse down and to the right as the path steepens.
+pub fn fly_well(tab: BrowserTab) {
+  point(tab, 0.52, 0.35)
+  wait_for_lip(tab)
+  tab.press("space")
+  for (x, y) in [
+    (0.62, 0.47), (0.74, 0.61), (0.76, 0.63), (0.78, 0.66), (0.84, 0.73), (0.88, 0.77),
+  ] {
+    point(tab, x, y)
+    wait(2s)
+  }
+
+  expect becomes_true(20s, () => text_of(tab, ".cue") == "← Stand up to land")
+  wait(400ms)
+  point(tab, 0.3, 0.77)
+  wait_for_marks(tab)
+}

@@ -1,6 +1,7 @@
 // The screen after each round, and at the end of the contest.
 import ../game
 import ../rules/contest { Contest }
+import ./flights { Flights }
 import ./standings { Standings }
 
 pub view Results() {
@@ -20,6 +21,7 @@ pub view Results() {
         </div>
       </header>
       <Standings/>
+      <Flights rounds={game.competition.rounds}/>
     </section>
   </div>
 }

@@ -1,0 +1,61 @@
+import test_tabs { BrowserTab, css, wait }
+import ../helpers { fly_well, open_game, play_round, text_of }
+
+with test_tabs
+
+// The colors down the chart's upper plot at some distance, where its longest flight is `furthest`.
+fn colors_at(tab: BrowserTab, meters: F64, furthest: F64) -> List<Text> {
+  box = tab.bounding_box(css("#chart"))
+  x = 34.0 + (box.width - 90.0) * meters / furthest
+  snow = box.height * 0.52 - 22.0
+  List.filled_by(34, i => {
+    color = tab.color_at(css("#chart"), x, snow - 5.0 * F64(i))
+    if color.a == 255 { "#{color.r.hex(2)}{color.g.hex(2)}{color.b.hex(2)}" } else { "faint" }
+  })
+}
+
+test "the chart draws the chosen flight to its landing, and marks and lists its swings" {
+  set_time_limit(2m)
+  (red, green) = ("#ff5c7a", "#5df29a")
+  tab = open_game()
+  play_round(tab)
+  wait(400ms)
+  expect tab.texts(css(".account li")) == [
+    "The jury's trial jump 128.5 m",
+    "Weak takeoff 0–8 m −8.0 m",
+    "The air tore away 8–73 m −38.0 m",
+    "This flight 82.5 m",
+  ]
+  expect colors_at(tab, 82.5, 132.0)[0] == Jumper.you.color
+  expect colors_at(tab, 39.0, 132.0).has(red)
+
+  tab.click("Kenji")
+  wait(400ms)
+  expect text_of(tab, ".account h2") == "Kenji, round 1"
+  expect tab.texts(css(".account li")).has("Flew near the edge 44–78 m +1.0 m")
+  expect colors_at(tab, 60.0, 132.0).has(green)
+  expect colors_at(tab, 82.5, 132.0)[0] == "faint"
+
+  tab.resize(390, 800)
+  wait(400ms)
+  expect colors_at(tab, 128.5, 132.0)[0] == Jumper.kenji.color
+  expect not tab.overflows_horizontally(css(".backdrop"))
+}
+
+test "the chart opens on the latest round, and can go back to an earlier one" {
+  set_time_limit(3m)
+  tab = open_game()
+  play_round(tab)
+  tab.click("Next round")
+  tab.click("Jump")
+  fly_well(tab)
+  expect text_of(tab, ".marks h2") == "123.0 m · Telemark"
+  tab.click("See the standings")
+  wait(400ms)
+  expect text_of(tab, ".account li:last-child") == "This flight 123.0 m"
+  expect colors_at(tab, 123.0, 131.0)[0] == Jumper.you.color
+  tab.click("Round 1")
+  wait(400ms)
+  expect text_of(tab, ".account li:last-child") == "This flight 82.5 m"
+  expect colors_at(tab, 82.5, 132.0)[0] == Jumper.you.color
+}
