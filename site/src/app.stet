@@ -30,7 +30,7 @@ view Jumping() {
 }
 
 fn press(event: KeyEvent) {
-  if game.phase != :jumping or game.shown.has_landed() { return }
+  if not game.is_flying { return }
   match event.key {
     "ArrowUp" | "ArrowDown" | "ArrowLeft" | "ArrowRight" => controls.hold(event.key)
     " " => if not event.repeat { game.spring() }

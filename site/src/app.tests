@@ -75,3 +75,12 @@ test "Space springs too, and a spring past the lip is late" {
   wait(200ms)
   expect text_of(tab, ".cue") == "You sprang late"
 }
+
+test "a dot shows where the player is aiming" {
+  tab = open_game()
+  tab.click("Jump")
+  point(tab, 0.75, 0.5)
+  wait(400ms)
+  dot = tab.color_at(css(".stage"), 600.0, 300.0)
+  expect (dot.r, dot.g, dot.b) == (255, 255, 255)
+}

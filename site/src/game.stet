@@ -14,6 +14,9 @@ const replay_gap = 3.0
 pub var competition = Contest(Hill.numbered(1))
 pub var phase = Phase.briefing
 
+// A practice jump has a coach, and isn't recorded.
+pub var is_practice = false
+
 // This is the player's jump while they're jumping, and otherwise a replay of the jury's trial.
 pub var shown = trial_replay()
 
@@ -21,10 +24,12 @@ pub var shown = trial_replay()
 var wants_spring = false
 
 pub live conditions = @competition.current().conditions
+pub live is_flying = @phase == :jumping and not @shown.has_landed()
 
 fn trial_replay() -> Playback { Playback.from_lip(@competition.current().conditions) }
 
-pub fn start_jump() {
+pub fn start_jump(as_practice: Bool = false) {
+  @is_practice = as_practice
   controls.reset()
   @shown = Playback(@conditions)
   @wants_spring = false
@@ -43,7 +48,7 @@ pub fn start_over() {
   show_briefing()
 }
 
-fn show_briefing() {
+pub fn show_briefing() {
   @shown = trial_replay()
   @phase = :briefing
 }
@@ -71,7 +76,11 @@ fn fly(seconds: F64) {
   @shown.play(seconds, _ => control)
   if @shown.jump.past.size == ticks_before { return }
   @wants_spring = false
-  if @shown.has_landed() and not @competition.record(@shown.jump) {
+  if @shown.has_landed() and not @is_practice { record_jump() }
+}
+
+fn record_jump() {
+  if not @competition.record(@shown.jump) {
     panic("the player jumps once a round, in its conditions")
   }
 }

@@ -1,5 +1,5 @@
 import test_tabs { becomes_true, css, wait }
-import ./helpers { open_game, play_round, point, text_of, wait_for_marks }
+import ./helpers { fly_well, open_game, play_round, point, text_of, wait_for_marks }
 
 with test_tabs
 
@@ -52,4 +52,16 @@ test "sweeping left when the page says to stand gives a telemark, and lying flat
   point(tab, x, 0.7)
   wait_for_marks(tab)
   expect text_of(tab, ".marks h2").ends_with(landing)
+}
+
+test "a practice jump doesn't count, and leaves nothing behind for the real one" {
+  set_time_limit(2m)
+  tab = open_game()
+  tab.click("Practice with a coach")
+  fly_well(tab)
+  tab.click(css(".stage"))
+  tab.click("Back to the contest")
+  expect text_of(tab, ".facts dd") == "1 of 3 | 13 | 0.1 m/s ahead"
+  play_round(tab)
+  expect text_of(tab, "tbody tr:last-child") == "6 You 82.5 m 130.7 130.7"
 }

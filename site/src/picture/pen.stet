@@ -46,6 +46,14 @@ pub fn disc(pen: Pen, center: Vector, radius: F64, color: Str) {
   pen.fill()
 }
 
+pub fn ring(pen: Pen, center: Vector, radius: F64, color: Str, width: F64) {
+  pen.begin_path()
+  pen.arc(center.x, center.y, radius, 0, tau)
+  pen.stroke_style = color
+  pen.line_width = width
+  pen.stroke()
+}
+
 // A soft light that fades to nothing at `radius`. `rgb` is three numbers, such as "255 200 0".
 pub fn glow(pen: Pen, center: Vector, radius: F64, rgb: Str, strength: F64) {
   light = pen.create_radial_gradient(center.x, center.y, 0, center.x, center.y, radius)

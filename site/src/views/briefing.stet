@@ -17,6 +17,7 @@ pub view Briefing() {
     <p class="ruling muted">{ruling(game.competition.current())}</p>
     <div class="actions">
       <button class="primary" autofocus on.click={game.start_jump()}>"Jump"</button>
+      <button on.click={game.start_jump(as_practice: true)}>"Practice with a coach"</button>
     </div>
     <HowToFly/>
   </section>

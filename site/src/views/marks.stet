@@ -14,7 +14,16 @@ pub view Marks(outcome: Outcome) {
     </dl>
     <p class="muted">{remark(outcome)}</p>
     <div class="actions">
-      <button class="primary" autofocus on.click={game.show_results()}>"See the standings"</button>
+      if game.is_practice {
+        <button class="primary" autofocus on.click={game.show_briefing()}>
+          "Back to the contest"
+        </button>
+        <button on.click={game.start_jump(as_practice: true)}>"Practice again"</button>
+      } else {
+        <button class="primary" autofocus on.click={game.show_results()}>
+          "See the standings"
+        </button>
+      }
     </div>
   </section>
 }

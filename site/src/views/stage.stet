@@ -1,9 +1,11 @@
 // The canvas that fills the window, and the loop that moves and paints it.
 import browser
+import ../aim { Aim }
 import ../controls
 import ../game
 import ../picture/camera { Camera }
-import ../picture/pen { pen_for }
+import ../picture/guides
+import ../picture/pen { Pen, pen_for }
 import ../picture/scene
 import ../rules/jumpers { Jumper }
 import ../rules/vector { Vector }
@@ -41,6 +43,18 @@ fn paint(canvas: HTMLCanvasElement, clock: F64) {
   suit = if game.phase == :briefing { trial_suit } else { Jumper.you.color }
   scene.draw_hill(pen, camera, game.shown, clock)
   scene.draw_jumper(pen, camera, game.shown, suit, clock)
+  if game.is_flying { paint_guides(pen, camera) }
+}
+
+fn paint_guides(pen: Pen, camera: Camera) {
+  motion = game.shown.motion()
+  guides.draw_lip_target(pen, camera, motion)
+  if motion.is_on_inrun() or game.is_practice {
+    label = if motion.is_on_inrun() { "Start here" } else { "Follow me" }
+    guides.draw_advice(pen, camera.size, Aim.advised(motion, game.conditions), label)
+  }
+
+  guides.draw_aim(pen, camera.size, controls.pointer)
 }
 
 // Keeps the jumper clear of the briefing, which is at the left or, on a phone, at the bottom.
