@@ -24,6 +24,7 @@ pub var shown = trial_replay()
 var wants_spring = false
 
 pub live conditions = @competition.current().conditions
+pub live distance_to_lead = @competition.distance_to_lead()
 pub live is_flying = @phase == :jumping and not @shown.has_landed()
 
 fn trial_replay() -> Playback { Playback.from_lip(@competition.current().conditions) }

@@ -6,13 +6,15 @@ with test_tabs
 test "a contest runs for three rounds, and its totals add up" {
   set_time_limit(3m)
   tab = open_game()
-  expect text_of(tab, ".facts dd") == "1 of 3 | 13 | 0.1 m/s ahead"
+  expect text_of(tab, ".facts dd") == "1 of 3 | 13 | 0.1 m/s ahead | 129.0 m"
   expect text_of(tab, ".ruling")
     == "The jury's trial jump from gate 14 went 131.5 m, past the K point, so the gate comes down to 13."
   play_round(tab)
   expect text_of(tab, "h1") == "You're 6th after round 1"
   tab.click("Next round")
-  expect text_of(tab, ".facts dd") == "2 of 3 | 12 | 0.4 m/s ahead"
+
+  // Ingrid has 379.0 after her second jump. Less the 130.7 carried and 60 for style, that's 188.3.
+  expect text_of(tab, ".facts dd") == "2 of 3 | 12 | 0.4 m/s ahead | 188.5 m"
   play_round(tab)
   tab.click("Next round")
   play_round(tab)
@@ -27,7 +29,7 @@ test "a contest runs for three rounds, and its totals add up" {
   ]
 
   tab.click("Play again")
-  expect text_of(tab, ".facts dd") == "1 of 3 | 13 | 0.1 m/s ahead"
+  expect text_of(tab, ".facts dd") == "1 of 3 | 13 | 0.1 m/s ahead | 129.0 m"
 }
 
 test "the marks show the distance, the style and their sum" {
@@ -61,7 +63,7 @@ test "a practice jump doesn't count, and leaves nothing behind for the real one"
   fly_well(tab)
   tab.click(css(".stage"))
   tab.click("Back to the contest")
-  expect text_of(tab, ".facts dd") == "1 of 3 | 13 | 0.1 m/s ahead"
+  expect text_of(tab, ".facts dd") == "1 of 3 | 13 | 0.1 m/s ahead | 129.0 m"
   play_round(tab)
   expect text_of(tab, "tbody tr:last-child") == "6 You 82.5 m 130.7 130.7"
 }

@@ -59,6 +59,11 @@ pub fn Playback.motion(self) -> Motion {
   }
 }
 
+// How many ticks after the gate the drawn instant is. It runs on after the landing.
+pub fn Playback.ticks(self) -> F64 {
+  F64(@jump.past.size) - 1.0 + (@owed + @since_landing * flight_pace) / tick
+}
+
 // After landing, the jumper glides down to the level outrun and stops there.
 fn Playback.coasting(self) -> Motion {
   hill = @jump.conditions.hill

@@ -5,10 +5,9 @@ import ../rules/story { Swing, change_label }
 import ../rules/vector { Vector }
 import ./air { pocket_rgb }
 import ./chart_layout { Axis, Layout, Trace, spread }
-import ./pen { Pen, disc, line, shape, write }
+import ./pen { Pen, disc, line, night, shape, tag, write }
 
 const ink = "#b4bee0"
-const paper = "#0b1030"
 const gain_color = "#5df29a"
 const loss_color = "#ff5c7a"
 
@@ -99,7 +98,7 @@ fn draw_mark(pen: Pen, at: Vector, swing: Swing, size: F64) {
     Vector { x: 1.05, y: -0.6 * tip },
     Vector { x: -1.05, y: -0.6 * tip },
   ]
-  shape(pen, corners.map(corner => at + corner * (size + 2.5)), paper)
+  shape(pen, corners.map(corner => at + corner * (size + 2.5)), night)
   shape(pen, corners.map(corner => at + corner * size), color_of(swing))
 }
 
@@ -113,8 +112,7 @@ fn draw_labeled_marks(pen: Pen, layout: Layout, flown: Trace) {
     spots = [-22.0, 22.0, -40.0, 40.0].map(y => at + Vector { y })
     spot = spots.first_where(it => has_room(it, taken)) else continue
     taken.push(spot)
-    line(pen, [spot - Vector { x: 14.0 }, spot + Vector { x: 14.0 }], paper, 17.0)
-    write(pen, change_label(swing.half_meters), spot, color_of(swing), size: 12.0)
+    tag(pen, change_label(swing.half_meters), spot, color_of(swing))
   }
 }
 

@@ -4,7 +4,7 @@ import ../aim { Aim }
 import ../rules/flight { Motion }
 import ../rules/vector { Vector }
 import ./camera { Camera }
-import ./pen { Pen, disc, glow, ring, write }
+import ./pen { Pen, disc, glow, night, ring, write }
 
 const gold = "#ffe45c"
 
@@ -18,13 +18,13 @@ pub fn draw_lip_target(pen: Pen, camera: Camera, motion: Motion) {
 }
 
 pub fn draw_aim(pen: Pen, size: Vector, pointer: Aim) {
-  disc(pen, on_screen(pointer, size), 8.0, "#0b1030")
+  disc(pen, on_screen(pointer, size), 8.0, night)
   disc(pen, on_screen(pointer, size), 5.5, "#ffffff")
 }
 
 pub fn draw_advice(pen: Pen, size: Vector, advised: Aim, label: Str) {
   at = on_screen(advised, size)
-  disc(pen, at, 24.0, "#0b103066")
+  disc(pen, at, 24.0, "{night}66")
   ring(pen, at, 24.0, "#ffffff", 4.0)
   write(pen, label, at - Vector { y: 40.0 }, "#ffffff")
 }

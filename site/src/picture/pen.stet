@@ -5,6 +5,9 @@ import ../rules/vector { Vector }
 
 pub type Pen = CanvasRenderingContext2D
 
+// The color of the page's panels.
+pub const night = "#0b1030"
+
 // Sizes the canvas for the screen's density, and returns a pen that works in CSS pixels.
 pub fn pen_for(canvas: HTMLCanvasElement, size: Vector) -> Pen? {
   density = min(window.device_pixel_ratio, 2.0)
@@ -80,6 +83,13 @@ pub fn write(pen: Pen, text: Str, at: Vector, color: Str, size: F64 = 13.0) {
   pen.font = "600 {size.round()}px system-ui, sans-serif"
   pen.fill_style = color
   pen.fill_text(text, at.x, at.y)
+}
+
+// Writes on a dark lozenge, to be read over anything.
+pub fn tag(pen: Pen, text: Str, at: Vector, color: Str, size: F64 = 12.0) {
+  reach = Vector { x: size * 0.25 * F64(text.char_count()) }
+  line(pen, [at - reach, at + reach], night, size * 1.45)
+  write(pen, text, at, color, size: size)
 }
 
 // A repeatable number from 0 to 1, for scattering stars, trees and snow without storing them.

@@ -4,7 +4,7 @@ import ../rules/flight { Conditions }
 import ../rules/hill { Hill, highest_gate }
 import ../rules/vector { Vector }
 import ./camera { Camera }
-import ./pen { Pen, disc, glow, line, scatter, shade, shape, write }
+import ./pen { Pen, disc, glow, line, scatter, shade, shape, tag, write }
 
 // The slope is seen from a little above. This is from its middle to its far edge, in meters.
 const across = Vector { x: 1.3, y: 1.3 }
@@ -52,33 +52,34 @@ fn draw_snow(pen: Pen, camera: Camera, hill: Hill) {
 }
 
 fn draw_distances(pen: Pen, camera: Camera, hill: Hill) {
-  for meters in 20..hill.k_point * 3 / 2 by 10 {
-    if meters == hill.k_point { continue }
-    draw_line_across(pen, camera, hill, F64(meters), "#a9b9e2", "{meters}", width: 0.08)
-  }
+  for meters in 20..hill.k_point * 3 / 2 by 5 {
+    is_k = meters == hill.k_point
+    if meters % 10 != 0 and not is_k { continue }
+    middle = hill.snow_at(hill.x_at(F64(meters)))
+    ends = [camera.project(middle - across), camera.project(middle + across)]
+    (color, width, label) = if is_k {
+      ("#f0485a", 0.25, "K {meters}")
+    } else {
+      ("#a9b9e2", 0.08, "{meters}")
+    }
 
-  draw_line_across(pen, camera, hill, hill.size(), "#f0485a", "K {hill.k_point}")
+    line(pen, ends, color, camera.scale * width)
+    write(
+      pen,
+      label,
+      camera.project(middle - across * 1.6),
+      "#fff",
+      size: max(12.0, camera.scale * 0.6),
+    )
+  }
 }
 
-pub fn draw_line_across(
-  pen: Pen,
-  camera: Camera,
-  hill: Hill,
-  meters: F64,
-  color: Str,
-  label: Str,
-  width: F64 = 0.25,
-) {
+// This line runs on past the edge of the slope, so that its label is clear of the distances.
+pub fn draw_lead_line(pen: Pen, camera: Camera, hill: Hill, meters: F64) {
   middle = hill.snow_at(hill.x_at(meters))
-  ends = [camera.project(middle - across), camera.project(middle + across)]
-  line(pen, ends, color, camera.scale * width)
-  write(
-    pen,
-    label,
-    camera.project(middle - across * 1.7),
-    "#fff",
-    size: max(12.0, camera.scale * 0.6),
-  )
+  sign = camera.project(middle - across * 2.8)
+  line(pen, [sign, camera.project(middle + across)], "#19c96b", camera.scale * 0.25)
+  tag(pen, "To lead", sign, "#7effb2", size: 14.0)
 }
 
 fn draw_inrun(pen: Pen, camera: Camera, conditions: Conditions) {

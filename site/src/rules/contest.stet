@@ -1,5 +1,6 @@
 // A contest of several rounds on one hill, and its standings.
 import fields
+import ./distance { Distance }
 import ./hill { Hill }
 import ./jump { Jump }
 import ./jumpers { Jumper }
@@ -36,6 +37,14 @@ pub fn Contest.begin_next_round(edit self) {
 
 pub fn Contest.total_of(self, jumper: Jumper) -> Tenths {
   @rounds.sum(held => held.points_of(jumper))
+}
+
+// How far the player has to fly in this round to lead outright, with full marks for style.
+pub fn Contest.distance_to_lead(self) -> Distance? {
+  best_rival =
+    try Jumper.all.filter(jumper => jumper != :you).map(jumper => @total_of(jumper)).max()
+  carried = @total_of(:you) - @current().points_of(:you)
+  scoring.distance_to_beat(best_rival - carried)
 }
 
 pub data Standing { jumper: Jumper, total: Tenths, place: Int }

@@ -1,5 +1,5 @@
 // What a jump is worth, and how totals become places.
-import ./distance { Distance }
+import ./distance { Distance, HalfMeters }
 
 // Points are counted in tenths, so that two totals are either exactly equal or not.
 pub type Tenths = Int
@@ -33,6 +33,17 @@ pub fn Outcome.points(self) -> Tenths { @distance_points() + @style_points() }
 pub proof fn flying_further_always_pays(outcome: Outcome, further: Distance) {
   require further.half_meters > outcome.distance.half_meters
   claim Outcome { ..outcome, distance: further }.points() > outcome.points()
+}
+
+// The shortest jump that earns more than `deficit` with full marks for style, if it's on the tape.
+pub fn distance_to_beat(deficit: Tenths) -> Distance? {
+  claim every distance: Distance {
+    is_enough = Outcome { distance, landing: :telemark, wobbles: 0 }.points() > deficit
+    is_enough == (result is some(needed) and distance.half_meters >= needed.half_meters)
+  }
+
+  if deficit < full_style { return Distance { half_meters: 0 } }
+  Distance { half_meters: try HalfMeters.of((deficit - full_style) / points_per_half_meter + 1) }
 }
 
 pub fn points_label(points: Tenths) -> Text { (F64(points) / 10.0).to_fixed(1) }

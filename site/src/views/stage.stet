@@ -6,7 +6,9 @@ import ../game
 import ../picture/camera { Camera }
 import ../picture/guides
 import ../picture/pen { Pen, pen_for }
+import ../picture/rivals
 import ../picture/scene
+import ../picture/slope
 import ../rules/jumpers { Jumper }
 import ../rules/vector { Vector }
 
@@ -42,8 +44,17 @@ fn paint(canvas: HTMLCanvasElement, clock: F64) {
   camera = Camera.following(game.shown.motion().position, size, framing(size))
   suit = if game.phase == :briefing { trial_suit } else { Jumper.you.color }
   scene.draw_hill(pen, camera, game.shown, clock)
+  if game.phase == :jumping and not game.is_practice { paint_rivalry(pen, camera) }
   scene.draw_jumper(pen, camera, game.shown, suit, clock)
   if game.is_flying { paint_guides(pen, camera) }
+}
+
+fn paint_rivalry(pen: Pen, camera: Camera) {
+  if game.distance_to_lead is some(needed) {
+    slope.draw_lead_line(pen, camera, game.conditions.hill, needed.meters())
+  }
+
+  rivals.draw(pen, camera, game.competition.current(), game.shown.ticks())
 }
 
 fn paint_guides(pen: Pen, camera: Camera) {
