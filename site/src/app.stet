@@ -1,14 +1,29 @@
 // A ski jump that's flown with the pointer. This file picks the screen and hears the keys.
+import icons { Icon }
 import ./controls
 import ./game
 import ./views/briefing { Briefing }
 import ./views/hud { Hud }
 import ./views/marks { Marks }
+import ./views/pause { Paused }
 import ./views/results { Results }
 import ./views/stage { Stage }
 
 // The marks wait a moment, so that the landing can be seen.
 const judging_seconds = 1.0
+
+// A key that's let go in another window is never reported, so this lets go of them all.
+fn interrupt() {
+  controls.release_all()
+  game.pause()
+}
+
+task pause_when_away {
+  loop {
+    await Window.wait_for(["blur", "visibilitychange"])
+    interrupt()
+  }
+}
 
 view Page() {
   <main class="dark" on.keydown={press(event)} on.keyup={controls.release(event.key)}>
@@ -18,6 +33,14 @@ view Page() {
       :jumping => <Jumping/>
       :results => <Results/>
     }
+    <div class="corner">
+      if game.is_flying {
+        <button class="icon" aria-label="Pause" on.click={interrupt()}>
+          <Icon name={icons.pause}/>
+        </button>
+      }
+    </div>
+    if game.is_paused { <Paused/> }
   </main>
 }
 
@@ -34,6 +57,7 @@ fn press(event: KeyEvent) {
   match event.key {
     "ArrowUp" | "ArrowDown" | "ArrowLeft" | "ArrowRight" => controls.hold(event.key)
     " " => if not event.repeat { game.spring() }
+    "Escape" => interrupt()
     else => return
   }
 

@@ -11,6 +11,8 @@ pub type Phase = briefing | jumping | results
 // How long the trial jumper glides on before the replay starts again, in seconds.
 const replay_gap = 3.0
 
+const resume_seconds = 1.5
+
 pub var competition = Contest(Hill.numbered(1))
 pub var phase = Phase.briefing
 
@@ -19,6 +21,11 @@ pub var is_practice = false
 
 // This is the player's jump while they're jumping, and otherwise a replay of the jury's trial.
 pub var shown = trial_replay()
+
+pub var is_paused = false
+
+// After a pause the jump waits so many seconds more, while the hand finds its place again.
+pub var resumes_in = 0.0
 
 // A press is kept until a tick has used it, since a frame in slow motion may have no tick.
 var wants_spring = false
@@ -51,14 +58,25 @@ pub fn start_over() {
 
 pub fn show_briefing() {
   @shown = trial_replay()
+  @is_paused = false
+  @resumes_in = 0.0
   @phase = :briefing
 }
 
-pub fn spring() { @wants_spring = true }
+pub fn pause() { @is_paused = @is_flying }
+
+pub fn resume() {
+  @is_paused = false
+  @resumes_in = resume_seconds
+}
+
+pub fn spring() { @wants_spring = @resumes_in == 0.0 }
 
 pub fn advance(seconds: F64) {
   match @phase {
     :briefing => replay_trial(seconds)
+    :jumping if @is_paused => return
+    :jumping if @resumes_in > 0.0 => @resumes_in = max(0.0, @resumes_in - seconds)
     :jumping => fly(seconds)
     :results => return
   }

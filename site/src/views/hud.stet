@@ -26,6 +26,7 @@ pub view Hud() {
 }
 
 fn cue(now: Motion) -> Str {
+  if game.resumes_in > 0.0 { return "Get ready…" }
   if game.shown.is_landing() {
     return if now.body.pitch >= telemark_pitch { "Hold it there" } else { "← Stand up to land" }
   }

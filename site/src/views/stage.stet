@@ -9,6 +9,7 @@ import ../picture/pen { Pen, pen_for }
 import ../picture/rivals
 import ../picture/scene
 import ../picture/slope
+import ../rules/flight { Control }
 import ../rules/jumpers { Jumper }
 import ../rules/vector { Vector }
 
@@ -60,7 +61,10 @@ fn paint_rivalry(pen: Pen, camera: Camera) {
 fn paint_guides(pen: Pen, camera: Camera) {
   motion = game.shown.motion()
   guides.draw_lip_target(pen, camera, motion)
-  if motion.is_on_inrun() or game.is_practice {
+  if game.resumes_in > 0.0 and not motion.is_on_inrun() {
+    left_at = Aim.of_pose(Control { body: motion.body.pitch, skis: motion.skis.pitch })
+    guides.draw_advice(pen, camera.size, left_at, "You were here")
+  } else if motion.is_on_inrun() or game.is_practice {
     label = if motion.is_on_inrun() { "Start here" } else { "Follow me" }
     guides.draw_advice(pen, camera.size, Aim.advised(motion, game.conditions), label)
   }
