@@ -1,5 +1,6 @@
 // A ski jump that's flown with the pointer. This file picks the screen and hears the keys.
 import icons { Icon }
+import widgets/tooltips
 import ./controls
 import ./game
 import ./views/briefing { Briefing }
@@ -41,6 +42,7 @@ view Page() {
       }
     </div>
     if game.is_paused { <Paused/> }
+    <tooltips.Tooltips/>
   </main>
 }
 

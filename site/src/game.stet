@@ -1,10 +1,13 @@
 // The state of the page: the contest, which screen is up, and the jump that's being shown.
+import router
 import ./controls
 import ./playback { Playback }
+import ./records
 import ./rules/contest { Contest }
 import ./rules/flight { Control }
-import ./rules/hill { Hill }
+import ./rules/hill { Hill, HillNumber, last_hill_number }
 import ./rules/jury
+import ./rules/scoring { Outcome }
 
 pub type Phase = briefing | jumping | results
 
@@ -13,7 +16,7 @@ const replay_gap = 3.0
 
 const resume_seconds = 1.5
 
-pub var competition = Contest(Hill.numbered(1))
+pub var competition = Contest(Hill.numbered(hill_in_address() else 1))
 pub var phase = Phase.briefing
 
 // A practice jump has a coach, and isn't recorded.
@@ -22,6 +25,7 @@ pub var is_practice = false
 // This is the player's jump while they're jumping, and otherwise a replay of the jury's trial.
 pub var shown = trial_replay()
 
+pub var is_new_best = false
 pub var is_paused = false
 
 // After a pause the jump waits so many seconds more, while the hand finds its place again.
@@ -34,10 +38,13 @@ pub live conditions = @competition.current().conditions
 pub live distance_to_lead = @competition.distance_to_lead()
 pub live is_flying = @phase == :jumping and not @shown.has_landed()
 
+fn hill_in_address() -> HillNumber? { HillNumber.of(try router.query("hill")?.to_int()) }
+
 fn trial_replay() -> Playback { Playback.from_lip(@competition.current().conditions) }
 
 pub fn start_jump(as_practice: Bool = false) {
   @is_practice = as_practice
+  @is_new_best = false
   controls.reset()
   @shown = Playback(@conditions)
   @wants_spring = false
@@ -51,9 +58,17 @@ pub fn next_round() {
   show_briefing()
 }
 
-pub fn start_over() {
-  @competition = Contest(@competition.hill)
+// The hill goes in the address, so that a link gives a friend the same contest.
+pub fn start_contest(number: HillNumber) {
+  @competition = Contest(Hill.numbered(number))
+  router.replace("?hill={number}")
   show_briefing()
+}
+
+pub fn start_on_another_hill() {
+  start_contest(
+    (@competition.hill.number + Random.below(last_hill_number - 1)) % last_hill_number + 1
+  )
 }
 
 pub fn show_briefing() {
@@ -95,11 +110,13 @@ fn fly(seconds: F64) {
   @shown.play(seconds, _ => control)
   if @shown.jump.past.size == ticks_before { return }
   @wants_spring = false
-  if @shown.has_landed() and not @is_practice { record_jump() }
+  if @shown.jump.outcome is some(outcome) and not @is_practice { record_jump(outcome) }
 }
 
-fn record_jump() {
+fn record_jump(outcome: Outcome) {
   if not @competition.record(@shown.jump) {
     panic("the player jumps once a round, in its conditions")
   }
+
+  @is_new_best = records.offer(@competition.hill.number, outcome)
 }

@@ -13,7 +13,12 @@
 
 h1 { font-size: 2.6rem; font-style: italic; font-weight: 500; line-height: 1.05 }
 h2 { font-size: 1.4rem }
-h2 small { font: 0.875rem var(--font-sans); color: var(--muted-foreground) }
+
+header { display: flex; align-items: center; gap: 0.5rem; margin: 0 }
+hgroup { flex: 1 }
+hgroup p { font-size: 0.875rem }
+label { display: flex; align-items: center; gap: 0.4rem; margin: 0 }
+input { width: 4rem; min-width: 0; text-align: center }
 
 .how { display: grid; gap: 0.4rem; margin: 0; padding-left: 1.4rem; font-size: 0.875rem; color: #ccd4f2 }
 .how li { margin: 0 }

@@ -1,5 +1,7 @@
 // The card before each round, beside a replay of the jury's trial jump.
+import icons { Icon }
 import ../game
+import ../records
 import ../rules/contest { round_count }
 import ../rules/round { Round }
 
@@ -8,7 +10,16 @@ pub view Briefing() {
 
   <section class="briefing panel">
     <h1>"Leaning on the Air"</h1>
-    <h2>"{@hill.name} " <small>"K {@hill.k_point} m"</small></h2>
+    <header>
+      <hgroup>
+        <h2>{@hill.name}</h2>
+        <p>
+          "K {@hill.k_point} m"
+          if records.best_on(@hill.number) is some(best) { " · your best {best.label()}" }
+        </p>
+      </hgroup>
+      if game.competition.rounds.size == 1 { <HillPicker/> }
+    </header>
     <dl class="facts">
       <div><dt>"Round"</dt><dd>"{game.competition.rounds.size} of {round_count}"</dd></div>
       <div><dt>"Gate"</dt><dd>"{game.conditions.gate}"</dd></div>
@@ -24,6 +35,26 @@ pub view Briefing() {
     </div>
     <HowToFly/>
   </section>
+}
+
+view HillPicker() {
+  <label>
+    "Hill"
+    <input
+      aria-label="Hill number"
+      inputmode="numeric"
+      value={game.competition.hill.number}
+      on.change={game.start_contest(value)}
+    />
+  </label>
+  <button
+    class="icon"
+    aria-label="Another hill"
+    data-tip="Another hill"
+    on.click={game.start_on_another_hill()}
+  >
+    <Icon name={icons.dices}/>
+  </button>
 }
 
 fn ruling(held: Round) -> Text {

@@ -5,6 +5,9 @@ import ../rules/scoring { Outcome, points_label }
 pub view Marks(outcome: Outcome) {
   <section class="marks panel" aria-label="The judges' marks">
     <h2 role="status">"{outcome.distance.label()} · {outcome.landing.label}"</h2>
+    if game.is_new_best {
+      <p><span class="badge primary">"Your best on this hill"</span></p>
+    }
     <dl class="facts">
       <div>
         <dt>"Distance"</dt><dd>{points_label(outcome.distance_points())}</dd>

@@ -14,7 +14,10 @@ pub view Results() {
         </hgroup>
         <div class="actions">
           if game.competition.is_over() {
-            <button class="primary" on.click={game.start_over()}>"Play again"</button>
+            <button on.click={game.start_contest(game.competition.hill.number)}>
+              "Play again"
+            </button>
+            <button class="primary" on.click={game.start_on_another_hill()}>"Another hill"</button>
           } else {
             <button class="primary" autofocus on.click={game.next_round()}>"Next round"</button>
           }

@@ -1,0 +1,52 @@
+import test_tabs { css }
+import ../helpers { open_game, play_round, point, text_of, wait_for_marks }
+
+with test_tabs
+
+test "a hill that's chosen by number is in the address, and comes back the same" {
+  tab = open_game()
+  tab.type("Hill number", "3")
+  tab.press("enter")
+  expect tab.address() == "/?hill=3"
+  facts = text_of(tab, ".facts dd")
+  expect facts.starts_with("1 of 3 | 14 | 0.3 m/s behind")
+  expect text_of(tab, ".ruling").ends_with("so the gate stays.")
+  tab.reload()
+  expect text_of(tab, ".facts dd") == facts
+  tab.click("Another hill")
+  expect tab.value("Hill number") != "3" and tab.address() == "/?hill={tab.value("Hill number")}"
+}
+
+test "a number that's no hill's is refused in the field, and means hill 1 in the address" {
+  wrong = each("0", "10000", "steep", "")
+  tab = open_game(address: "/?hill={wrong}")
+  expect tab.is_visible("Silver Leap")
+  tab.type("Hill number", wrong)
+  tab.press("enter")
+  expect tab.is_visible("Silver Leap")
+}
+
+test "the best jump is kept for its own hill, and a contest's hill can't change halfway" {
+  set_time_limit(2m)
+  tab = open_game()
+  play_round(tab)
+  tab.click("Next round")
+  expect tab.count(css("input")) == 0
+  tab.reload()
+  expect text_of(tab, "hgroup p") == "K 130 m · your best 82.5 m"
+  tab.visit("/?hill=2")
+  expect text_of(tab, "hgroup p") == "K 100 m"
+}
+
+test "only a longer jump that's landed is a new best" {
+  set_time_limit(3m)
+  (half_meters, falls, is_best) = each((164, false, true), (165, false, false), (10, true, false))
+  tab = open_game()
+  before = `{"half_meters_by_hill":[[1,` + "{half_meters}" + `]]}`
+  tab.store(:local, "records", before)
+  tab.click("Jump")
+  if falls { point(tab, 0.99, 0.99) }
+  wait_for_marks(tab)
+  expect tab.is_visible("Your best on this hill") == is_best
+  expect (tab.stored(:local, "records") != before) == is_best
+}
