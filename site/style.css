@@ -40,3 +40,4 @@ h1, h2, h3, p { margin: 0 }
 
 .corner { position: fixed; top: 0.75rem; right: 0.75rem; display: flex; flex-direction: column; gap: 0.5rem }
 .corner button { background: #0b103099 }
+.corner[hidden] { display: none }

@@ -3,6 +3,7 @@ import icons { Icon }
 import widgets/tooltips
 import ./controls
 import ./game
+import ./sound
 import ./views/briefing { Briefing }
 import ./views/hud { Hud }
 import ./views/marks { Marks }
@@ -34,7 +35,16 @@ view Page() {
       :jumping => <Jumping/>
       :results => <Results/>
     }
-    <div class="corner">
+    <div class="corner" hidden={game.phase == :results}>
+      <button
+        class="icon"
+        aria-label="Sound"
+        data-tip="Sound"
+        aria-pressed={sound.is_on}
+        on.click={sound.toggle()}
+      >
+        <Icon name={if sound.is_on { icons.volume_2 } else { icons.volume_x }}/>
+      </button>
       if game.is_flying {
         <button class="icon" aria-label="Pause" on.click={interrupt()}>
           <Icon name={icons.pause}/>

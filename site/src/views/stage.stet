@@ -12,6 +12,7 @@ import ../picture/slope
 import ../rules/flight { Control }
 import ../rules/jumpers { Jumper }
 import ../rules/vector { Vector }
+import ../sound
 
 // A long gap between frames counts as this many seconds, so that a hiccup can't ruin a flight.
 const longest_frame = 0.2
@@ -35,6 +36,7 @@ fn animate(canvas: HTMLCanvasElement) {
     game.advance(min((now - last_frame) / 1000.0, longest_frame))
     last_frame = now
     paint(canvas, now / 1000.0)
+    if game.phase != :results and not game.is_paused { sound.follow(game.shown) }
   }
 }
 
