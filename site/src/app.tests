@@ -84,3 +84,19 @@ test "a dot shows where the player is aiming" {
   dot = tab.color_at(css(".stage"), 600.0, 300.0)
   expect (dot.r, dot.g, dot.b) == (255, 255, 255)
 }
+
+test "the trial jump is replayed behind the briefing, unless less motion is asked for" {
+  is_reduced = each(false, true)
+  tab = open_game()
+  tab.set_reduced_motion(is_reduced)
+  wait(600ms)
+  before = List.filled_by(10, i => tab.color_at(css(".stage"), 700.0, 60.0 * F64(i)))
+  wait(3s)
+  after = List.filled_by(10, i => tab.color_at(css(".stage"), 700.0, 60.0 * F64(i)))
+  expect (before == after) == is_reduced
+}
+
+test "random clicks and keys never break the page" {
+  set_time_limit(2m)
+  open_game().run_random_steps(40)
+}

@@ -24,7 +24,8 @@
 .cue:empty { opacity: 0 }
 .cue.urgent { background: #ffe45c; color: #0b1030; font-size: 1.5rem }
 
-.gauges { display: grid; grid-template-columns: 1fr 1fr; gap: 1.25rem; width: min(34rem, 100%); margin-top: auto; padding: 0.75rem 1rem 1.1rem }
+/* The gauges keep to the left, where they hide none of the slope ahead. */
+.gauges { align-self: flex-start; display: grid; grid-template-columns: 1fr 1fr; gap: 1.25rem; width: min(34rem, 100%); margin-top: auto; padding: 0.75rem 1rem 1.1rem }
 .gauge { display: flex; flex-wrap: wrap; justify-content: space-between; gap: 0.5rem 0; font-size: 0.875rem }
 
 .track { position: relative; width: 100%; height: 8px; border-radius: 4px; background: linear-gradient(to right, #9aa8d0 20%, #63d8ff 20%) }

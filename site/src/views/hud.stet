@@ -15,7 +15,9 @@ pub view Hud() {
   live flown = Distance.measure(game.conditions.hill.meters_at(@now.position.x))
 
   <div class="hud">
-    <p class="odometer">{@flown.label()}</p>
+    <p class="odometer">
+      if @now.is_on_inrun() { "{(@now.velocity.length() * 3.6).to_fixed(0)} km/h" } else { "{@flown.label()}" }
+    </p>
     if not game.shown.has_landed() {
       <p class="cue" class.urgent={game.shown.is_landing()} role="status">{cue(@now)}</p>
       if not @now.is_on_inrun() {

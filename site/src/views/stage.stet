@@ -30,14 +30,22 @@ pub view Stage() {
 }
 
 fn animate(canvas: HTMLCanvasElement) {
+  var clock = 0.0
   var last_frame = await Window.next_frame()
   loop {
     now = await Window.next_frame()
-    game.advance(min((now - last_frame) / 1000.0, longest_frame))
+    seconds = if is_held_still() { 0.0 } else { min((now - last_frame) / 1000.0, longest_frame) }
     last_frame = now
-    paint(canvas, now / 1000.0)
+    clock += seconds
+    game.advance(seconds)
+    paint(canvas, clock)
     if game.phase != :results and not game.is_paused { sound.follow(game.shown) }
   }
+}
+
+// Someone who has asked for less motion sees the hill move only in their own jumps.
+fn is_held_still() -> Bool {
+  game.phase != :jumping and Window.matches_media("(prefers-reduced-motion: reduce)")
 }
 
 fn paint(canvas: HTMLCanvasElement, clock: F64) {
