@@ -1,5 +1,6 @@
 // A ski jump that's flown with the pointer. This file picks the screen and hears the keys.
 import icons { Icon }
+import widgets/toasts
 import widgets/tooltips
 import ./controls
 import ./game
@@ -52,6 +53,7 @@ view Page() {
       }
     </div>
     if game.is_paused { <Paused/> }
+    <toasts.ToastList/>
     <tooltips.Tooltips/>
   </main>
 }

@@ -5,7 +5,7 @@ import ./playback { Playback }
 import ./records
 import ./rules/contest { Contest }
 import ./rules/flight { Control }
-import ./rules/hill { Hill, HillNumber, last_hill_number }
+import ./rules/hill { Hill, HillNumber, last_hill_number, read_hill_number }
 import ./rules/jury
 import ./rules/scoring { Outcome }
 
@@ -38,7 +38,7 @@ pub live conditions = @competition.current().conditions
 pub live distance_to_lead = @competition.distance_to_lead()
 pub live is_flying = @phase == :jumping and not @shown.has_landed()
 
-fn hill_in_address() -> HillNumber? { HillNumber.of(try router.query("hill")?.to_int()) }
+fn hill_in_address() -> HillNumber? { read_hill_number(try router.query("hill")) }
 
 fn trial_replay() -> Playback { Playback.from_lip(@competition.current().conditions) }
 

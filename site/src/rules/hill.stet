@@ -3,7 +3,9 @@ import random
 import ./vector { Vector }
 
 pub const last_hill_number = 9999
-pub type HillNumber = Int where 1 <= it <= last_hill_number, "Choose a hill from 1 to 9999."
+pub type HillNumber = Int where 1 <= it <= last_hill_number
+
+pub fn read_hill_number(text: Str) -> HillNumber? { HillNumber.of(try text.trim().to_int()) }
 
 // A higher gate is further up the inrun, and gives more speed.
 pub const lowest_gate = 1

@@ -1,21 +1,23 @@
 // The card before each round, beside a replay of the jury's trial jump.
 import icons { Icon }
+import widgets/toasts
 import ../game
 import ../records
 import ../rules/contest { round_count }
+import ../rules/hill { last_hill_number, read_hill_number }
 import ../rules/round { Round }
 
 pub view Briefing() {
-  live hill = game.competition.hill
+  live venue = game.competition.hill
 
   <section class="briefing panel">
     <h1>"Leaning on the Air"</h1>
     <header>
       <hgroup>
-        <h2>{@hill.name}</h2>
+        <h2>{@venue.name}</h2>
         <p>
-          "K {@hill.k_point} m"
-          if records.best_on(@hill.number) is some(best) { " · your best {best.label()}" }
+          "K {@venue.k_point} m"
+          if records.best_on(@venue.number) is some(best) { " · your best {best.label()}" }
         </p>
       </hgroup>
       if game.competition.rounds.size == 1 { <HillPicker/> }
@@ -43,8 +45,8 @@ view HillPicker() {
     <input
       aria-label="Hill number"
       inputmode="numeric"
-      value={game.competition.hill.number}
-      on.change={game.start_contest(value)}
+      value="{game.competition.hill.number}"
+      on.change={choose_hill(value)}
     />
   </label>
   <button
@@ -55,6 +57,14 @@ view HillPicker() {
   >
     <Icon name={icons.dices}/>
   </button>
+}
+
+fn choose_hill(typed: Str) {
+  if read_hill_number(typed) is some(number) {
+    game.start_contest(number)
+  } else {
+    toasts.show("Choose a hill from 1 to {last_hill_number}.", kind: :warning)
+  }
 }
 
 fn ruling(held: Round) -> Text {

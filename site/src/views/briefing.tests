@@ -23,7 +23,8 @@ test "a number that's no hill's is refused in the field, and means hill 1 in the
   expect tab.is_visible("Silver Leap")
   tab.type("Hill number", wrong)
   tab.press("enter")
-  expect tab.is_visible("Silver Leap")
+  expect tab.is_visible("Silver Leap") and tab.is_visible("Choose a hill from 1 to 9999.")
+  expect tab.value("Hill number") == "1"
 }
 
 test "the best jump is kept for its own hill, and a contest's hill can't change halfway" {
