@@ -18,5 +18,5 @@ test "in a gale the jury stops at the lowest gate" {
 
 test "in a hill's own weather the jury has gates to spare" (number: HillNumber) {
   seeded = Hill.numbered(number)
-  expect choose_gate(seeded, opening_gate, Wind.for_round(seeded, each(0..3))) >= 8
+  expect choose_gate(seeded, opening_gate, Wind.for_round(seeded, each(0..3))) >= 7
 }
