@@ -16,7 +16,11 @@ pub view Hud() {
 
   <div class="hud">
     <p class="odometer">
-      if @now.is_on_inrun() { "{(@now.velocity.length() * 3.6).to_fixed(0)} km/h" } else { "{@flown.label()}" }
+      if @now.is_on_inrun() {
+        "{(@now.velocity.length() * 3.6).to_fixed(0)} km/h"
+      } else {
+        "{@flown.label()}"
+      }
     </p>
     if not game.shown.has_landed() {
       <p class="cue" class.urgent={game.shown.is_landing()} role="status">{cue(@now)}</p>

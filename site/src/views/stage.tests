@@ -1,0 +1,51 @@
+import test_tabs { BrowserTab, TestColor, becomes_true, css, wait }
+import ../helpers { open_game, point, text_of, wait_for_lip }
+
+with test_tabs
+
+// In the tests' window the jumper's boots are at (264, 264). These are the colors up or down a
+// column of pixels a little ahead of them.
+fn column(tab: BrowserTab, from: F64, step: F64) -> List<TestColor> {
+  List.filled_by(45, i => tab.color_at(css(".stage"), 320.0, from + step * F64(i)))
+}
+
+fn is_red(color: TestColor) -> Bool { color.r > 220 and color.g < 100 }
+
+// How far along its gauge a needle is, from 0 to 1. The limit is at 0.8.
+fn needle(tab: BrowserTab, index: Int) -> F64 {
+  track = tab.bounding_boxes(css(".track"))[index]
+  box = tab.bounding_boxes(css(".needle"))[index]
+  (box.x + box.width / 2.0 - track.x) / track.width
+}
+
+test "the ribbons turn red, and the needle passes the limit, only for the wing that's too steep" {
+  set_time_limit(2m)
+  (x, y, is_body) = each((0.4, 0.7, true), (0.9, 0.2, false))
+  tab = open_game()
+  tab.click("Jump")
+  point(tab, x, y)
+  wait_for_lip(tab)
+  wait(2s)
+  expect column(tab, 228.0, -2.0).any(is_red) == is_body
+  expect column(tab, 236.0, 2.0).any(is_red) == not is_body
+  expect (needle(tab, 0) > 0.8, needle(tab, 1) > 0.8) == (is_body, not is_body)
+}
+
+// The green in the sky straight above the jumper, once they've flown so far.
+fn green_overhead(tab: BrowserTab, meters: F64) -> Int {
+  expect becomes_true(
+    10s,
+    () => (text_of(tab, ".odometer").cut(' ').0.to_float() else 0.0) >= meters,
+  )
+  tab.color_at(css(".stage"), 264.0, 4.0).g
+}
+
+test "a pocket is drawn where the air rises, which on hill 1 is from about 27 to 43 meters" {
+  set_time_limit(2m)
+  tab = open_game()
+  tab.click("Jump")
+  wait_for_lip(tab)
+  (before, inside, after) =
+    (green_overhead(tab, 22.0), green_overhead(tab, 34.0), green_overhead(tab, 46.0))
+  expect inside > max(before, after) + 20
+}
