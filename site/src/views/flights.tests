@@ -29,6 +29,11 @@ test "the chart draws the chosen flight to its landing, and marks and lists its 
   expect colors_at(tab, 82.5, 132.0)[0] == Jumper.you.color
   expect colors_at(tab, 39.0, 132.0).has(red)
 
+  // This flight lost the most, so in the lower plot it ends just above the bottom.
+  box = tab.bounding_box(css("#chart"))
+  end = tab.color_at(css("#chart"), 34.0 + (box.width - 90.0) * 82.5 / 132.0, box.height - 27.0)
+  expect (end.r, end.g, end.b) == (255, 165, 61)
+
   tab.click("Kenji")
   wait(400ms)
   expect text_of(tab, ".account h2") == "Kenji, round 1"

@@ -1,5 +1,5 @@
 import test_tabs { BrowserTab, TestColor, becomes_true, css, wait }
-import ../helpers { open_game, point, text_of, wait_for_lip }
+import ../helpers { fly_well, open_game, point, text_of, wait_for_lip }
 
 with test_tabs
 
@@ -48,4 +48,19 @@ test "a pocket is drawn where the air rises, which on hill 1 is from about 27 to
   (before, inside, after) =
     (green_overhead(tab, 22.0), green_overhead(tab, 34.0), green_overhead(tab, 46.0))
   expect inside > max(before, after) + 20
+}
+
+test "the line to lead, at 129 meters, is drawn a meter short of the K point" {
+  set_time_limit(2m)
+  tab = open_game()
+  tab.click("Jump")
+  fly_well(tab)
+
+  // The jumper has just glided past both lines, and this row crosses them below the rivals' names.
+  // The lines slant, so a meter between them is 26 pixels along the row.
+  behind = List.filled_by(70, i => tab.color_at(css(".stage"), 170.0 - F64(i), 222.0))
+  red = behind.find_where(is_red) else panic("there's no K line")
+  green =
+    behind.find_where(color => color.r < 60 and color.g > 180) else panic("there's no lead line")
+  expect 23 <= green - red <= 29
 }
