@@ -9,3 +9,8 @@
 }
 
 h2 { font-size: 1.8rem }
+
+/* Where there's room, the card stands beside the jumper. */
+@media (min-width: 701px) {
+  .marks { inset: 50% clamp(1rem, 25vw - 11rem, 20rem) auto auto; translate: 0 -50% }
+}
