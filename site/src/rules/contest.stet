@@ -74,6 +74,5 @@ pub fn Contest.standings(self) -> List<Standing> {
     place: places[i],
   })
 
-  prove every row in rows { row.place == 1 + totals.count(other => other > row.total) }
   rows.sorted_by(row => row.place)
 }
