@@ -32,7 +32,7 @@ These are claims in site/src/rules/. They cover the calls that return.
 
 - The jury lowers the gate only from one whose trial went past the K point. It stops at a gate whose trial didn't, or at the lowest. A round uses the gate that the jury chose, and the gate never goes up during a contest. How far a trial flies is only tested.
 - Every jump that a round holds, and its trial, has that round's gate and wind, and each tick of a jump is flown in the conditions that it began in. A round takes the player's jump just when it's finished, has those conditions, and is their first.
-- A distance of up to a kilometer is recorded as its whole half meters, rounded down.
+- A jump starts at the gate, and gets its outcome at its first tick on the snow and no sooner. Its distance is the one measured at that tick, which up to a kilometer is recorded as its whole half meters, rounded down. Where the snow is, and measuring along it, are only tested.
 - With the same style, a longer jump earns more points.
 - The standings list each jumper once, best first. Two jumpers share a place just when their totals are equal, and a place is one more than the number of higher totals.
 - Given the points to beat, the distance to lead is the shortest that beats them with full marks for style. Finding those points is only tested.

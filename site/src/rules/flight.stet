@@ -35,6 +35,8 @@ pub data Motion {
 }
 
 pub fn at_gate(conditions: Conditions) -> Motion {
+  claim result.is_on_inrun()
+
   crouched(conditions.hill, conditions.hill.gate_x(conditions.gate), 0.0)
 }
 

@@ -2,6 +2,7 @@
 // `Jump.advance`, which is the only way to add to a path or to get an outcome.
 import ./distance { Distance }
 import ./flight { Conditions, Control, Motion }
+import ./hill { Hill }
 import ./scoring { Landing, Outcome }
 
 // The landing begins so many seconds before the snow. Standing up tears the air from the body, so
@@ -21,10 +22,21 @@ pub type Jump {
   pub readonly past: List<Motion> = [],
   pub readonly outcome: Outcome? = none,
 }
+  // A jump runs from the gate to its first tick on the snow, and has an outcome just from then on.
+  claim identical(@past.first() else @now, flight.at_gate(@conditions))
+  claim every motion in @past { not motion.has_landed(@conditions.hill) }
+  claim (@outcome is not none) == @now.has_landed(@conditions.hill)
+  // The outcome says where it came down, and how.
+  claim if @outcome is some(marks) {
+    marks.distance == Distance.measure(@conditions.hill.meters_at(@now.position.x))
+      and marks.landing == landing_at(@now.body.pitch)
+      and marks.wobbles == @past.count(it => is_wobbling(it, @conditions.hill)) / ticks_per_wobble
+  }
 
 pub fn Jump.new(conditions: Conditions) -> Jump {
   claim result.conditions == conditions
   claim identical(result.now, flight.at_gate(conditions))
+  claim result.past.is_empty() and result.outcome is none
 
   Jump { conditions, now: flight.at_gate(conditions) }
 }
@@ -34,6 +46,7 @@ pub fn Jump.advance(edit self, control: Control) {
   claim @conditions == old @conditions
   claim if old @outcome is none {
     identical(@now, (old @now).next(@conditions, control))
+      and identical(@past, old @past + [old @now])
   } else {
     identical(self, old self)
   }
@@ -41,15 +54,19 @@ pub fn Jump.advance(edit self, control: Control) {
   if @outcome is not none { return }
   @past.push(@now)
   @now = @now.next(@conditions, control)
-  if @now.has_landed(@conditions.hill) { @outcome = @judged() }
+  if @now.has_landed(@conditions.hill) { @outcome = judge(@past, @now, @conditions.hill) }
 }
 
-fn Jump.judged(self) -> Outcome {
+fn judge(path: [Motion], touchdown: Motion, hill: Hill) -> Outcome {
   Outcome {
-    distance: Distance.measure(@conditions.hill.meters_at(@now.position.x)),
-    landing: landing_at(@now.body.pitch),
-    wobbles: @past.count(motion => motion.is_torn() and not @is_landing(motion)) / ticks_per_wobble,
+    distance: Distance.measure(hill.meters_at(touchdown.position.x)),
+    landing: landing_at(touchdown.body.pitch),
+    wobbles: path.count(motion => is_wobbling(motion, hill)) / ticks_per_wobble,
   }
+}
+
+fn is_wobbling(motion: Motion, hill: Hill) -> Bool {
+  motion.is_torn() and not motion.lands_within(landing_seconds, hill)
 }
 
 pub fn Jump.is_landing(self, motion: Motion) -> Bool {

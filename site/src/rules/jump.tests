@@ -1,0 +1,33 @@
+import ./helpers { Hand, Venue }
+
+// Lays a tape along the snow in short, straight pieces.
+fn taped(hill: Hill, x: F64) -> F64 {
+  var tape = 0.0
+  for piece in 0..200 {
+    (from, to) = (x * F64(piece) / 200.0, x * F64(piece + 1) / 200.0)
+    tape += (hill.snow_at(to) - hill.snow_at(from)).length()
+  }
+
+  tape
+}
+
+test "a jump's distance is what a tape reads where it met the snow" (venue: Venue, hand: Hand) {
+  flown = hand.fly(venue.conditions())
+  hill = flown.conditions.hill
+  (above, below) = (flown.past[flown.past.size - 1].position, flown.now.position)
+  expect above.y > hill.snow_height(above.x) and below.y <= hill.snow_height(below.x)
+
+  // The tape is good to a millimeter.
+  recorded = flown.outcome?.distance.meters() else panic("no landing")
+  expect recorded - 0.001 <= taped(hill, below.x) < recorded + 0.501
+
+  // The snow is met partway through the last tick, which is shorter than a step of the record.
+  expect 0.0 < taped(hill, below.x) - taped(hill, above.x) < 0.5
+}
+
+test landing_at {
+  40.0 => :telemark
+  39.9 => :two_footed
+  15.0 => :two_footed
+  14.9 => :fall
+}
