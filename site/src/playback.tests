@@ -1,4 +1,4 @@
-import ./rules/hill { Hill }
+import ./rules/hill { Hill, HillNumber }
 import ./rules/jury { trial_pilot }
 import ./rules/round { Round }
 
@@ -13,4 +13,16 @@ test "at any frame rate a jump ends the same, after a flight of over a quarter o
 
   expect playback.jump.outcome == trial.outcome
   expect 15.0 < seconds_in_air < 20.0
+}
+
+test "the replay behind the briefing skips the inrun, and is still the jury's trial" (
+  number: HillNumber,
+) {
+  trial = Round(Hill.numbered(number), 0, 14).trial
+  var replay = Playback.from_lip(trial.conditions)
+  while not replay.has_landed() {
+    replay.play(0.1, motion => trial_pilot.control(motion, trial.conditions))
+  }
+
+  expect replay.jump == trial
 }

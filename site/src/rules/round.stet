@@ -24,10 +24,22 @@ pub type Round {
   }
   claim @trial.conditions == @conditions
   claim rival_count <= @jumps.size <= rival_count + 1
+  // The gate is the jury's choice, and the two trials are those that it ruled on.
+  claim @conditions.gate == jury.choose_gate(@conditions.hill, @first_gate, @conditions.wind)
+  claim @first_trial == jury.trial_distance(@conditions.hill, @first_gate, @conditions.wind)
+  claim identical(@trial, jury.trial_pilot.fly(@conditions))
+  // The gate has come down just when the first trial passed the K point, as the briefing says.
+  claim (@conditions.gate < @first_gate)
+    == (@first_trial.half_meters > 2 * @conditions.hill.k_point and @first_gate > lowest_gate)
+  // Nobody follows a trial that passed the K point, while there's a lower gate.
+  claim @trial.outcome is some(last)
+    and (last.distance.half_meters <= 2 * @conditions.hill.k_point
+      or @conditions.gate == lowest_gate)
 
 // Holds the jury's trials and the rivals' jumps, which leaves the player at the gate.
 pub fn Round.new(hill: Hill, index: Int, first_gate: Gate) -> Round {
   claim result.conditions.hill == hill and not result.is_over()
+  claim result.first_gate == first_gate and result.conditions.wind == Wind.for_round(hill, index)
   claim result.conditions.gate == jury.choose_gate(hill, first_gate, result.conditions.wind)
   claim result.conditions.gate <= first_gate
 
@@ -49,7 +61,7 @@ pub fn Round.record(edit self, flown: Jump) -> Bool {
   spec is_fair = flown.conditions == old @conditions and flown.outcome is not none
   claim result == (is_fair and not old @is_over())
   claim identical(@jumps, if result { old @jumps + [flown] } else { old @jumps })
-  claim @conditions == old @conditions
+  claim identical(self, Round { ..old self, jumps: @jumps })
 
   if @is_over() or flown.outcome is none or flown.conditions != @conditions { return false }
   @jumps.push(flown)
