@@ -30,7 +30,7 @@ A practice jump doesn't count, and has a coach's ring to follow. Escape pauses. 
 
 These are claims in site/src/rules/. They cover the calls that return.
 
-- The jury lowers the gate only from one whose trial went past the K point. It stops at a gate whose trial didn't, or at the lowest. A round uses the gate that the jury chose, and the gate never goes up during a contest. How far a trial flies is only tested.
+- The jury lowers the gate only from one whose trial went past the K point. It stops at a gate whose trial didn't, or at the lowest. A round uses the gate that the jury chose. The first starts from the opening gate and each later one from the gate that the last one used, so the gate never goes up, and nothing but a trial brings it down. How far a trial flies is only tested.
 - The first gate and the two trials that a round keeps for its briefing are those that the jury ruled on. Its gate is below the first just when the first trial passed the K point and there was a lower one.
 - Every jump that a round holds, and its trial, has that round's gate and wind, and each tick of a jump is flown in the conditions that it began in. A round takes the player's jump just when it's finished, has those conditions, and is their first.
 - A jump starts at the gate, and gets its outcome at its first tick on the snow and no sooner. Its distance is the one measured at that tick, which up to a kilometer is recorded as its whole half meters, rounded down. Where the snow is, and measuring along it, are only tested.

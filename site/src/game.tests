@@ -15,6 +15,8 @@ test "a contest runs for three rounds, and its totals add up" {
 
   // Ingrid has 379.0 after her second jump. Less the 130.7 carried and 60 for style, that's 188.3.
   expect text_of(tab, ".facts dd") == "2 of 3 | 12 | 0.4 m/s ahead | 188.5 m"
+  expect text_of(tab, ".ruling")
+    == "The jury's trial jump from gate 13 went 132.5 m, past the K point, so the gate comes down to 12."
   play_round(tab)
   tab.click("Next round")
   play_round(tab)

@@ -7,6 +7,7 @@ import ./jumpers { Jumper }
 import ./jury
 import ./round { Round }
 import ./scoring { Tenths }
+import ./wind { Wind }
 
 pub const round_count = 3
 
@@ -18,8 +19,15 @@ pub type Contest { pub readonly hill: Hill, pub readonly rounds: List<Round> }
   claim every i in 1..@rounds.size {
     @rounds[i - 1].is_over() and @rounds[i].conditions.gate <= @rounds[i - 1].conditions.gate
   }
+  // Each round starts from the gate that the last one used, so only a jury can move it.
+  claim @rounds[0].first_gate == jury.opening_gate
+  claim every i in 1..@rounds.size { @rounds[i].first_gate == @rounds[i - 1].conditions.gate }
+  // The hill and the round alone decide the wind.
+  claim every i, held in @rounds { held.conditions.wind == Wind.for_round(@hill, i) }
 
 pub fn Contest.new(hill: Hill) -> Contest {
+  claim result.hill == hill and result.rounds.size == 1 and not result.rounds[0].is_over()
+
   Contest { hill, rounds: [Round(hill, 0, jury.opening_gate)] }
 }
 
@@ -31,6 +39,13 @@ pub fn Contest.record(edit self, flown: Jump) -> Bool { @rounds[@rounds.size - 1
 
 // Does nothing until the player has jumped, or after the last round.
 pub fn Contest.begin_next_round(edit self) {
+  spec count = old @rounds.size
+  claim if count < round_count and old @rounds[count - 1].is_over() {
+    @rounds.size == count + 1 and not @rounds[count].is_over()
+  } else {
+    identical(self, old self)
+  }
+
   if not @current().is_over() or @is_over() { return }
   @rounds.push(Round(@hill, @rounds.size, @current().conditions.gate))
 }

@@ -31,6 +31,13 @@ pub type Round {
   // The gate has come down just when the first trial passed the K point, as the briefing says.
   claim (@conditions.gate < @first_gate)
     == (@first_trial.half_meters > 2 * @conditions.hill.k_point and @first_gate > lowest_gate)
+  // Nobody loses speed without cause: each gate that was given up had a trial past the K point.
+  claim every gate: Gate {
+    if @conditions.gate < gate <= @first_gate {
+      jury.trial_distance(@conditions.hill, gate, @conditions.wind).half_meters
+        > 2 * @conditions.hill.k_point
+    }
+  }
   // Nobody follows a trial that passed the K point, while there's a lower gate.
   claim @trial.outcome is some(last)
     and (last.distance.half_meters <= 2 * @conditions.hill.k_point

@@ -51,3 +51,15 @@ test "only a longer jump that's landed is a new best" {
   expect tab.is_visible("Your best on this hill") == is_best
   expect (tab.stored(:local, "records") != before) == is_best
 }
+
+test "a gate that has come down several steps is where the next round's trial starts" {
+  set_time_limit(2m)
+  tab = open_game(address: "/?hill=5")
+  expect text_of(tab, ".ruling")
+    == "The jury's trial jump from gate 14 went 138.0 m, past the K point, so the gate comes down to 11."
+  play_round(tab)
+  tab.click("Next round")
+  expect text_of(tab, ".ruling")
+    == "The jury's trial jump from gate 11 went 124.0 m, so the gate stays."
+  expect text_of(tab, ".facts dd").starts_with("2 of 3 | 11 | 0.1 m/s behind")
+}
