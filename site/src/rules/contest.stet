@@ -33,9 +33,38 @@ pub fn Contest.new(hill: Hill) -> Contest {
 
 pub fn Contest.current(self) -> read Round { @rounds[@rounds.size - 1] }
 
-pub fn Contest.is_over(self) -> Bool { @rounds.size == round_count and @current().is_over() }
+pub fn Contest.is_over(self) -> Bool {
+  claim result == (@rounds.size == 3 and every held in @rounds { held.is_over() })
 
-pub fn Contest.record(edit self, flown: Jump) -> Bool { @rounds[@rounds.size - 1].record(flown) }
+  @rounds.size == round_count and @current().is_over()
+}
+
+pub fn Contest.record(edit self, flown: Jump) -> Bool {
+  spec last = old @rounds.size - 1
+  spec held = old @rounds[last]
+  spec is_fair = flown.conditions == held.conditions and flown.outcome is not none
+  claim result == (is_fair and not held.is_over())
+  claim if not result { identical(self, old self) }
+
+  // The jump is added to the current round, and nothing else changes.
+  claim @hill == old @hill and @rounds.size == last + 1
+  claim identical(@rounds[..last], old @rounds[..last])
+  claim @rounds[last].conditions == held.conditions
+  claim if result { identical(@rounds[last].jumps, held.jumps + [flown]) }
+
+  // Its points go to the player alone.
+  claim every jumper: Jumper {
+    earned = if result and jumper == :you and flown.outcome is some(marks) {
+      marks.points()
+    } else {
+      0
+    }
+
+    @total_of(jumper) == (old self).total_of(jumper) + earned
+  }
+
+  @rounds[@rounds.size - 1].record(flown)
+}
 
 // Does nothing until the player has jumped, or after the last round.
 pub fn Contest.begin_next_round(edit self) {
@@ -46,11 +75,18 @@ pub fn Contest.begin_next_round(edit self) {
     identical(self, old self)
   }
 
+  // The rounds so far stay as they were, and the player carries their total over.
+  claim @hill == old @hill and identical(@rounds[..count], old @rounds)
+  claim @total_of(:you) == old @total_of(:you)
+
   if not @current().is_over() or @is_over() { return }
   @rounds.push(Round(@hill, @rounds.size, @current().conditions.gate))
 }
 
 pub fn Contest.total_of(self, jumper: Jumper) -> Tenths {
+  // Each of the jumper's own jumps counts once.
+  claim result == @rounds.sum(held => held.jumps.get(Int(jumper))?.outcome?.points() else 0)
+
   @rounds.sum(held => held.points_of(jumper))
 }
 

@@ -1,6 +1,7 @@
 import ./flight { Conditions }
+import ./helpers { Hand }
+import ./hill { HillNumber }
 import ./pilot { Pilot }
-import ./wind { Wind }
 
 const expert = Pilot { margin: 2.0 }
 
@@ -47,4 +48,58 @@ test "the next round waits for the player's jump" {
   var contest = Contest(Hill.numbered(1))
   contest.begin_next_round()
   expect contest.rounds.size == 1
+}
+
+type Step = jump(Hand) | next_round
+type Steps = List<Step> where it.size <= 12
+
+// README.md's scoring, in tenths of a point.
+fn scored_by_hand(flown: Jump) -> Int {
+  marks = flown.outcome else panic("no landing")
+  for_landing = match marks.landing {
+    :telemark => 0
+    :two_footed => 40
+    :fall => 150
+  }
+
+  5 * marks.distance.half_meters + 600 - for_landing - min(3 * marks.wobbles, 90)
+}
+
+test "the standings agree with a scorekeeper's, whatever order the calls come in" (
+  number: HillNumber,
+  steps: Steps,
+) {
+  hill = Hill.numbered(number)
+  var contest = Contest(hill), totals = [0; 6], rounds_begun = 0, jumps_made = 0
+
+  // To the scorekeeper, the first round begins as any other does.
+  for step in [Step.next_round] + steps {
+    match step {
+      :jump(hand) => {
+        flown = hand.fly(contest.current().conditions)
+        expect contest.record(flown) == (jumps_made < rounds_begun)
+        if jumps_made < rounds_begun {
+          totals[5] += scored_by_hand(flown)
+          jumps_made += 1
+        }
+      }
+      :next_round => {
+        contest.begin_next_round()
+        if jumps_made == rounds_begun and rounds_begun < 3 {
+          for i, rival in jumpers.rival_pilots(hill, rounds_begun) {
+            totals[i] += scored_by_hand(rival.fly(contest.current().conditions))
+          }
+
+          rounds_begun += 1
+        }
+      }
+    }
+
+    expect contest.is_over() == (jumps_made == 3)
+    best_first = totals.sorted().reversed()
+    for row in contest.standings() {
+      expect row.total == totals[Int(row.jumper)]
+      expect best_first.find(row.total) == row.place - 1
+    }
+  }
 }

@@ -61,7 +61,14 @@ pub fn Round.new(hill: Hill, index: Int, first_gate: Gate) -> Round {
   }
 }
 
-pub fn Round.is_over(self) -> Bool { @jumps.size > rival_count }
+pub fn Round.is_over(self) -> Bool {
+  // A round waits for the player, and for nobody else.
+  claim every jumper: Jumper {
+    (@outcome_of(jumper) is none) == (jumper == :you and not result)
+  }
+
+  @jumps.size > rival_count
+}
 
 // Counts the player's jump, unless it's a second one, unfinished or flown in other conditions.
 pub fn Round.record(edit self, flown: Jump) -> Bool {
