@@ -35,15 +35,15 @@ These are claims in site/src/rules/. They cover the calls that return.
 - Every jump that a round holds, and its trial, has that round's gate and wind, and each tick of a jump is flown in the conditions that it began in. A round takes the player's jump just when it's finished, has those conditions, and is their first.
 - A jump starts at the gate, and gets its outcome at its first tick on the snow and no sooner. Its distance is the one measured at that tick, which up to a kilometer is recorded as its whole half meters, rounded down. Where the snow is, and measuring along it, are only tested.
 - Recording a jump adds its points to the player's total alone, and a refused jump changes nothing. The next round begins just when the player has jumped and there's a round left. Neither step changes an earlier round, and a total counts each of the jumper's own jumps once.
-- With the same style, a longer jump earns more points.
+- A jump's points follow from its distance, its landing and its wobbles, by the figures above. With the same style, a longer jump earns more points.
 - The standings list each jumper once, best first. Two jumpers share a place just when their totals are equal, and a place is one more than the number of higher totals.
-- Given the points to beat, the distance to lead is the shortest that beats them with full marks for style. Finding those points is only tested.
+- The distance to lead is the shortest that, with full marks for style, would put the player ahead of every rival.
 - A flight's gains and losses add up to the change from its first forecast to its last. That those are the trial's distance and the flight's own is only tested.
 
 ## What's only tested
 
 - The flying itself: that flights come down, that nearer the limit is further, and what the gate, the wind and the spring do. It's a game's model, and not real aerodynamics.
-- The hills and their pockets, measuring along the snow, the judges' figures, and the cause that's named for each gain or loss.
+- The hills and their pockets, measuring along the snow, what the judges count as a wobble or a fall, and the cause that's named for each gain or loss.
 - What the page shows and does. Page tests play with a mouse, a finger and the keys. They read back the briefing, the marks and the standings, and sample the pixels of the hill and the chart.
 
 The tests run the sound and check how its pitch changes, but nobody has listened to it. The rivals' strength was set against scripted flights, and not against people.

@@ -6,7 +6,7 @@ import ./jump { Jump }
 import ./jumpers { Jumper }
 import ./jury
 import ./round { Round }
-import ./scoring { Tenths }
+import ./scoring { Outcome, Tenths }
 import ./wind { Wind }
 
 pub const round_count = 3
@@ -92,6 +92,13 @@ pub fn Contest.total_of(self, jumper: Jumper) -> Tenths {
 
 // How far the player has to fly in this round to lead outright, with full marks for style.
 pub fn Contest.distance_to_lead(self) -> Distance? {
+  spec earlier = @rounds[..@rounds.size - 1].sum(held => held.points_of(:you))
+  claim every distance: Distance {
+    total = earlier + Outcome { distance, landing: :telemark, wobbles: 0 }.points()
+    leads = every rival: Jumper { rival == :you or total > @total_of(rival) }
+    leads == (result is some(needed) and distance.half_meters >= needed.half_meters)
+  }
+
   best_rival =
     try Jumper.all.filter(jumper => jumper != :you).map(jumper => @total_of(jumper)).max()
   carried = @total_of(:you) - @current().points_of(:you)

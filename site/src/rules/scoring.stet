@@ -23,12 +23,23 @@ pub data Outcome { distance: Distance, landing: Landing, wobbles: Size }
 pub fn Outcome.distance_points(self) -> Tenths { @distance.half_meters * points_per_half_meter }
 
 pub fn Outcome.style_points(self) -> Tenths {
+  spec for_landing = match @landing {
+    :telemark => 0
+    :two_footed => 40
+    :fall => 150
+  }
+
+  claim result == 600 - for_landing - min(3 * @wobbles, 90)
   claim 0 < result <= 600
 
   full_style - @landing.penalty - min(@wobbles, most_wobbles_counted) * points_per_wobble
 }
 
-pub fn Outcome.points(self) -> Tenths { @distance_points() + @style_points() }
+pub fn Outcome.points(self) -> Tenths {
+  claim result == 5 * @distance.half_meters + @style_points()
+
+  @distance_points() + @style_points()
+}
 
 pub proof fn flying_further_always_pays(outcome: Outcome, further: Distance) {
   require further.half_meters > outcome.distance.half_meters
