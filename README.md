@@ -38,7 +38,7 @@ These are claims in site/src/rules/. They cover the calls that return.
 - A jump's points follow from its distance, its landing and its wobbles, by the figures above. With the same style, a longer jump earns more points.
 - The standings list each jumper once, best first. Two jumpers share a place just when their totals are equal, and a place is one more than the number of higher totals.
 - The distance to lead is the shortest that, with full marks for style, would put the player ahead of every rival.
-- A flight's gains and losses add up to the change from its first forecast to its last. That those are the trial's distance and the flight's own is only tested.
+- However a jump is flown, its account opens at the trial's distance and closes at the recorded one, and its gains and losses add up to the difference.
 
 ## What's only tested
 

@@ -33,8 +33,30 @@ pub fn Pilot.control(self, motion: Motion, conditions: Conditions) -> Control {
 
 pub fn Pilot.fly(self, conditions: Conditions) -> Jump {
   claim result.conditions == conditions and result.outcome is not none
+  claim identical(result.now, touchdown(self, flight.at_gate(conditions), conditions))
 
   var flown = Jump(conditions)
-  while flown.outcome is none { flown.advance(@control(flown.now, conditions)) }
+  spec start = flown.now
+  while flown.outcome is none {
+    invariant identical(
+      flown.now,
+      touchdown.given(self, start, conditions).after(flown.past.size).motion,
+    )
+
+    flown.advance(@control(flown.now, conditions))
+  }
+
   flown
+}
+
+// How a pilot comes down who takes over a flight at `from`.
+pub fn touchdown(pilot: Pilot, from: Motion, conditions: Conditions) -> Motion {
+  claim if from.has_landed(conditions.hill) { identical(result, from) }
+
+  var motion = from
+  while not motion.has_landed(conditions.hill) {
+    motion = motion.next(conditions, pilot.control(motion, conditions))
+  }
+
+  motion
 }

@@ -7,6 +7,7 @@ import ./distance { Distance }
 import ./flight { Conditions, Motion }
 import ./jump { Jump }
 import ./jury { trial_pilot }
+import ./pilot
 
 const ticks_per_checkpoint = 8
 
@@ -30,11 +31,31 @@ pub data Swing { cause: Cause, from: Size, to: Size, half_meters: Int }
 pub data Story { checkpoints: List<Checkpoint>, swings: List<Swing> }
 
 pub fn Story.of_jump(flown: Jump) -> Story {
+  spec trial =
+    jury.trial_distance(flown.conditions.hill, flown.conditions.gate, flown.conditions.wind)
+
+  // The account opens at the trial's distance and closes at the recorded one, and the swings make
+  // up the whole difference.
+  claim result.checkpoints.first() is some(first) and Distance.measure(first.forecast) == trial
+  claim if flown.outcome is some(marks) {
+    result.checkpoints.last() is some(last) and Distance.measure(last.meters) == marks.distance
+  }
+
+  claim if flown.outcome is some(marks) {
+    trial.half_meters + result.swings.sum(swing => swing.half_meters) == marks.distance.half_meters
+  }
+
   path = flown.past.filter(motion => not motion.is_on_inrun()) + [flown.now]
   at_lip = checkpoint(path[0], flown.conditions, :takeoff)
   from_gate = forecast(flight.at_gate(flown.conditions), flown.conditions)
   var checkpoints: List<Checkpoint> = [Checkpoint { ..at_lip, meters: 0.0, forecast: from_gate }]
   for span in path.chunks(ticks_per_checkpoint) {
+    invariant if _rest.remaining().last() is some(final) {
+      identical(final.last(), some(flown.now))
+    } else {
+      checkpoints.last() is some(last) and is_taken_at(last, flown.now, flown.conditions)
+    }
+
     checkpoints.push(checkpoint(span[span.size - 1], flown.conditions, cause_of(span, flown)))
   }
 
@@ -42,6 +63,8 @@ pub fn Story.of_jump(flown: Jump) -> Story {
 }
 
 fn checkpoint(motion: Motion, conditions: Conditions, cause: Cause) -> Checkpoint {
+  claim is_taken_at(result, motion, conditions)
+
   Checkpoint {
     meters: conditions.hill.meters_at(motion.position.x),
     height: max(0.0, motion.height(conditions.hill)),
@@ -50,13 +73,14 @@ fn checkpoint(motion: Motion, conditions: Conditions, cause: Cause) -> Checkpoin
   }
 }
 
-fn forecast(from: Motion, conditions: Conditions) -> F64 {
-  var motion = from
-  while not motion.has_landed(conditions.hill) {
-    motion = motion.next(conditions, trial_pilot.control(motion, conditions))
-  }
+// On the snow, there's nothing left to forecast.
+spec fn is_taken_at(point: Checkpoint, motion: Motion, conditions: Conditions) -> Bool {
+  identical(point.meters, conditions.hill.meters_at(motion.position.x))
+    and if motion.has_landed(conditions.hill) { identical(point.forecast, point.meters) }
+}
 
-  conditions.hill.meters_at(motion.position.x)
+fn forecast(from: Motion, conditions: Conditions) -> F64 {
+  conditions.hill.meters_at(pilot.touchdown(trial_pilot, from, conditions).position.x)
 }
 
 fn cause_of(span: [Motion], flown: Jump) -> Cause {

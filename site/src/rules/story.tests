@@ -1,3 +1,4 @@
+import ./helpers { Hand, Venue }
 import ./hill { Hill }
 import ./pilot { Pilot }
 import ./round { Round }
@@ -52,6 +53,21 @@ test "the swings add up to the recorded distance less the trial's" {
     gained = Story.of_jump(flown).swings.sum(swing => swing.half_meters)
     expect flown.outcome?.distance.half_meters == trial.distance.half_meters + gained
   }
+}
+
+test "however wildly it's flown, a story runs down the hill from the trial's distance to its own" (
+  venue: Venue,
+  hand: Hand,
+) {
+  flown = hand.fly(venue.conditions())
+  told = Story.of_jump(flown)
+  trial = trial_pilot.fly(flown.conditions).outcome else panic("no landing")
+  gained = told.swings.sum(swing => swing.half_meters)
+  expect flown.outcome?.distance.half_meters == trial.distance.half_meters + gained
+
+  meters = told.checkpoints.map(point => point.meters)
+  expect meters == meters.sorted() and told.checkpoints.last()?.height == 0.0
+  for i in 1..told.swings.size { expect told.swings[i - 1].to <= told.swings[i].from }
 }
 
 expect change_label(3) == "+1.5" and change_label(-24) == "−12.0"
