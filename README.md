@@ -44,7 +44,7 @@ These are claims in site/src/rules/. They cover the calls that return.
 
 - The flying itself: that flights come down, that nearer the limit is further, and what the gate, the wind and the spring do. It's a game's model, and not real aerodynamics.
 - The hills and their pockets, measuring along the snow, what the judges count as a wobble or a fall, and the cause that's named for each gain or loss.
-- What the page shows and does. Page tests play with a mouse, a finger and the keys. They read back the briefing, the marks and the standings, and sample the pixels of the hill and the chart.
+- What the page shows and does. Page tests play with a mouse, a finger and the keys. They read back the briefing, the marks and the standings, and sample the pixels of the hill and the chart. One plays a whole contest to a shared win.
 
 The tests run the sound and check how its pitch changes, but nobody has listened to it. The rivals' strength was set against scripted flights, and not against people.
 

@@ -21,3 +21,8 @@ test "a lead is a win only after the last round" {
 test "the headline says when a place is shared" {
   expect headlines(index => rival_pilots(Hill.numbered(1), index)[4])[2] == "You finish joint 5th"
 }
+
+test "a shared lead is a shared win only after the last round" {
+  expect headlines(index => rival_pilots(Hill.numbered(1), index)[0])
+    == ["You're joint 2nd after round 1", "You're joint 1st after round 2", "You share the win!"]
+}
