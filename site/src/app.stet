@@ -4,6 +4,8 @@ import widgets/toasts
 import widgets/tooltips
 import ./controls
 import ./game
+import ./records
+import ./rules/contest { Contest }
 import ./sound
 import ./views/briefing { Briefing }
 import ./views/hud { Hud }
@@ -11,6 +13,9 @@ import ./views/marks { Marks }
 import ./views/pause { Paused }
 import ./views/results { Results }
 import ./views/stage { Stage }
+
+// Only a jump that the contest has counted can become a best.
+claim before records.offer(_, _) { Contest.record returned true }
 
 // The marks wait a moment, so that the landing can be seen.
 const judging_seconds = 1.0

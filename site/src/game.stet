@@ -38,6 +38,16 @@ pub live conditions = @competition.current().conditions
 pub live distance_to_lead = @competition.distance_to_lead()
 pub live is_flying = @phase == :jumping and not @shown.has_landed()
 
+// What's on the screen is flown from the round's gate, in its wind.
+tested claim @shown.jump.conditions == @conditions
+
+// The round has the player's jump just from when one that counts has landed, with the marks shown.
+tested claim match @phase {
+  :jumping if not @is_practice => @competition.current().outcome_of(:you) == @shown.jump.outcome
+  :briefing | :jumping => not @competition.current().is_over()
+  :results => @competition.current().is_over()
+}
+
 fn hill_in_address() -> HillNumber? { read_hill_number(try router.query("hill")) }
 
 fn trial_replay() -> Playback { Playback.from_lip(@competition.current().conditions) }

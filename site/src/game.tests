@@ -56,6 +56,8 @@ test "sweeping left when the page says to stand gives a telemark, and lying flat
   point(tab, x, 0.7)
   wait_for_marks(tab)
   expect text_of(tab, ".marks h2").ends_with(landing)
+  tab.click("See the standings")
+  expect text_of(tab, "tbody tr:last-child").contains("fall, ") == (landing == "Fall")
 }
 
 test "the left arrow is quick enough to stand up from lying flat" {
@@ -78,6 +80,7 @@ test "a practice jump doesn't count, and leaves nothing behind for the real one"
   tab.click(css(".stage"))
   tab.click("Back to the contest")
   expect text_of(tab, ".facts dd") == "1 of 3 | 13 | 0.1 m/s ahead | 129.0 m"
+  expect text_of(tab, "hgroup p") == "K 130 m" and tab.stored(:local, "records") is none
   play_round(tab)
   expect text_of(tab, "tbody tr:last-child") == "6 You 82.5 m 130.7 130.7"
 }

@@ -63,3 +63,17 @@ test "a gate that has come down several steps is where the next round's trial st
     == "The jury's trial jump from gate 11 went 124.0 m, so the gate stays."
   expect text_of(tab, ".facts dd").starts_with("2 of 3 | 11 | 0.1 m/s behind")
 }
+
+test "two tabs that jump at once, on different hills, both keep their bests" {
+  set_time_limit(2m)
+  (first, second) = (open_game(), open_game(address: "/?hill=2"))
+  first.click("Jump")
+  second.click("Jump")
+  wait_for_marks(first)
+  wait_for_marks(second)
+  on_second = text_of(second, ".marks dl > :first-child dd")
+  first.reload()
+  second.reload()
+  expect text_of(first, "hgroup p") == "K 130 m · your best 82.5 m"
+  expect text_of(second, "hgroup p") == "K 100 m · your best {on_second} m"
+}
