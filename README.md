@@ -21,30 +21,51 @@ A practice jump doesn't count, and has a coach's ring to follow. Escape pauses. 
 
 - Before each round the jury sends down a careful trial jumper. While that lands past the hill's par distance, called its K point, the gate comes down a step and there's another trial. A round starts from the gate that the last one used.
 - Everyone in a round gets the same gate and wind, and one jump.
-- Distances are measured along the snow, and rounded down to whole half meters.
+- Distances are measured along the snow, and rounded down to whole half meters. A flight moves in ticks of a hundredth of a second, and is measured at the end of the one in which it meets the snow.
 - A jump earns a point for each meter, and 60 for style. The judges take off 4 for a two-footed landing, 15 for a fall, and up to 9 for time in torn air.
 - Equal totals share a place, and the places that they fill are skipped, as in 1, 1, 3.
 - The chart asks, at each point of a flight, where it would have landed if the trial jumper had taken over there. A gain or a loss is a change in that answer.
 
 ## What's proved
 
-These are claims in site/src/rules/. They cover the calls that return.
+These are claims in site/src/rules/, apart from the last. They cover the calls that return: that every flight comes down is only tested.
 
-- The jury lowers the gate only from one whose trial went past the K point. It stops at a gate whose trial didn't, or at the lowest. A round uses the gate that the jury chose. The first starts from the opening gate and each later one from the gate that the last one used, so the gate never goes up, and nothing but a trial brings it down. How far a trial flies is only tested.
-- The first gate and the two trials that a round keeps for its briefing are those that the jury ruled on. Its gate is below the first just when the first trial passed the K point and there was a lower one.
-- Every jump that a round holds, and its trial, has that round's gate and wind, and each tick of a jump is flown in the conditions that it began in. A round takes the player's jump just when it's finished, has those conditions, and is their first.
-- A jump starts at the gate, and gets its outcome at its first tick on the snow and no sooner. Its distance is the one measured at that tick, which up to a kilometer is recorded as its whole half meters, rounded down. Where the snow is, and measuring along it, are only tested.
-- Recording a jump adds its points to the player's total alone, and a refused jump changes nothing. The next round begins just when the player has jumped and there's a round left. Neither step changes an earlier round, and a total counts each of the jumper's own jumps once.
-- A jump's points follow from its distance, its landing and its wobbles, by the figures above. With the same style, a longer jump earns more points.
+**The gate**
+- The jury lowers the gate only from one whose trial went past the K point. It stops at a gate whose trial didn't, or at the lowest. How far a trial flies is only tested.
+- A round uses the gate that the jury chose. The first round starts from the opening gate, and each later one from the gate that the last one used. So the gate never goes up during a contest, and nothing but a trial brings it down.
+- The first gate and the two trials that a round keeps are those that the jury ruled on. That the briefing reports and replays them is only tested.
+
+**A jump**
+- Every jump that a round holds, and its trial, has that round's gate and wind, and each tick of a jump is flown in the conditions that it began in. The hill and the round alone decide the wind.
+- A jump starts at the gate, gets its outcome at its first tick on the snow, and never changes after that. Its distance is the one measured at that tick, which up to a kilometer is recorded as its whole half meters, rounded down. Telling when a jumper is on the snow, and measuring along it, are only tested.
+- A jump's points follow from its distance, its landing and its wobbles, by the figures above. With the same style, a longer jump earns more. What counts as a wobble, a two-footed landing or a fall is only tested.
+
+**The contest**
+- It takes the player's jump just when that's finished, has the round's conditions, and is their first in the round. The points go to the player's total alone, and a refused jump changes nothing.
+- It moves on to another round just when the player has jumped and there's one left. Neither that nor a jump changes an earlier round. It's over just when all three rounds are.
+- A total counts each of the jumper's own jumps once.
 - The standings list each jumper once, best first. Two jumpers share a place just when their totals are equal, and a place is one more than the number of higher totals.
 - The distance to lead is the shortest that, with full marks for style, would put the player ahead of every rival.
-- However a jump is flown, its account opens at the trial's distance and closes at the recorded one, and its gains and losses add up to the difference.
+
+**The chart**
+- However a jump is flown, its account opens at the trial's distance and closes at the recorded one, and its gains and losses add up to the difference. Where each is marked, the cause that's named, and whose flight the chart shows it under are only tested.
+
+**Best jumps**
+- The page offers a jump as a best only after the contest has counted one, so a practice can't set a best. This claim is in site/src/app.stet, and rests on Stet's experimental model of pages. That it's the same jump, kept under its own hill, and only if it's longer and no fall, is only tested.
+
+## What's checked as it runs
+
+- The page panics if the contest refuses the player's jump, so one can't be dropped in silence.
+- A hill number from the address or the field, and a saved best, have their ranges checked as they're read.
+- Indexes and sums that the compiler can't prove safe keep their guards. Nothing claims that the page never panics.
 
 ## What's only tested
 
 - The flying itself: that flights come down, that nearer the limit is further, and what the gate, the wind and the spring do. It's a game's model, and not real aerodynamics.
-- The hills and their pockets, measuring along the snow, what the judges count as a wobble or a fall, and the cause that's named for each gain or loss.
-- What the page shows and does. Page tests play with a mouse, a finger and the keys. They read back the briefing, the marks and the standings, and sample the pixels of the hill and the chart. One plays a whole contest to a shared win.
+- The hills and their pockets, and that each rival's jump is flown in their own way.
+- The parts that are named above. Generated wild flights are measured with a second tape, scored by a second scorekeeper, and laid out on the chart.
+- What the page shows and does. Page tests play with a mouse, a finger and the keys. They read back the briefing, the marks and the standings, and sample the pixels of the hill and the chart. One plays a whole contest to a shared place and a shared win.
+- That the jump on the screen has the round's gate and wind, and that the marks shown are those that the round holds. These are the two `tested claim`s in game.stet, which every page test checks as it goes.
 
 The tests run the sound and check how its pitch changes, but nobody has listened to it. The rivals' strength was set against scripted flights, and not against people.
 
