@@ -1,4 +1,5 @@
 import ./helpers { Hand, Venue }
+import ./jumpers { Jumper, rival_pilots }
 
 // Lays a tape along the snow in short, straight pieces.
 fn taped(hill: Hill, x: F64) -> F64 {
@@ -23,6 +24,12 @@ test "a jump's distance is what a tape reads where it met the snow" (venue: Venu
 
   // The snow is met partway through the last tick, which is shorter than a step of the record.
   expect 0.0 < taped(hill, below.x) - taped(hill, above.x) < 0.5
+}
+
+test "of two jumpers who meet the snow at 122.39 and 122.34 meters, neither is given 122.5" {
+  given = Venue { number: 471, round_index: 2, gate: 10 }.conditions()
+  rival = rival_pilots(given.hill, 2)[Int(each(Jumper.ingrid, Jumper.kenji))]
+  expect rival.fly(given).outcome?.distance.label() == "122.0 m"
 }
 
 test landing_at {
