@@ -26,6 +26,10 @@ pub type Jump {
   claim identical(@past.first() else @now, flight.at_gate(@conditions))
   claim every motion in @past { not motion.has_landed(@conditions.hill) }
   claim (@outcome is not none) == @now.has_landed(@conditions.hill)
+  // Nobody earns distance under the snow: a jump ends on its surface.
+  claim if @outcome is not none {
+    identical(@now.position, @conditions.hill.snow_at(@now.position.x))
+  }
   // The outcome says where it came down, and how.
   claim if @outcome is some(marks) {
     marks.distance == Distance.measure(@conditions.hill.meters_at(@now.position.x))

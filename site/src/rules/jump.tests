@@ -12,18 +12,22 @@ fn taped(hill: Hill, x: F64) -> F64 {
   tape
 }
 
+// Follows a jump on from its last moment in the air, a microsecond at a time.
+fn first_contact(flown: Jump) -> F64 {
+  var at = flown.past[flown.past.size - 1].position
+  expect at.y > flown.conditions.hill.snow_height(at.x)
+  while at.y > flown.conditions.hill.snow_height(at.x) { at += flown.now.velocity * 0.000001 }
+  at.x
+}
+
 test "a jump's distance is what a tape reads where it met the snow" (venue: Venue, hand: Hand) {
   flown = hand.fly(venue.conditions())
-  hill = flown.conditions.hill
-  (above, below) = (flown.past[flown.past.size - 1].position, flown.now.position)
-  expect above.y > hill.snow_height(above.x) and below.y <= hill.snow_height(below.x)
+  x = first_contact(flown)
+  expect flown.now.position.x.is_near(x, 0.0001)
 
   // The tape is good to a millimeter.
   recorded = flown.outcome?.distance.meters() else panic("no landing")
-  expect recorded - 0.001 <= taped(hill, below.x) < recorded + 0.501
-
-  // The snow is met partway through the last tick, which is shorter than a step of the record.
-  expect 0.0 < taped(hill, below.x) - taped(hill, above.x) < 0.5
+  expect recorded - 0.001 <= taped(flown.conditions.hill, x) < recorded + 0.501
 }
 
 test "of two jumpers who meet the snow at 122.39 and 122.34 meters, neither is given 122.5" {
