@@ -21,7 +21,7 @@ A practice jump doesn't count, and has a coach's ring to follow. Escape pauses. 
 
 - Before each round the jury sends down a careful trial jumper. While that lands past the hill's par distance, called its K point, the gate comes down a step and there's another trial. A round starts from the gate that the last one used.
 - Everyone in a round gets the same gate and wind, and one jump.
-- Distances are measured along the snow, and rounded down to whole half meters. A flight moves in ticks of a hundredth of a second, and is measured at the end of the one in which it meets the snow.
+- Distances are measured along the snow to where a flight first meets it, and rounded down to whole half meters. The jury goes by that recorded distance too.
 - A jump earns a point for each meter, and 60 for style. The judges take off 4 for a two-footed landing, 15 for a fall, and up to 9 for time in torn air.
 - Equal totals share a place, and the places that they fill are skipped, as in 1, 1, 3.
 - The chart asks, at each point of a flight, where it would have landed if the trial jumper had taken over there. A gain or a loss is a change in that answer.
@@ -37,7 +37,7 @@ These are claims in site/src/rules/, apart from the last. They cover the calls t
 
 **A jump**
 - Every jump that a round holds, and its trial, has that round's gate and wind, and each tick of a jump is flown in the conditions that it began in. The hill and the round alone decide the wind.
-- A jump starts at the gate, gets its outcome at its first tick on the snow, and never changes after that. Its distance is the one measured at that tick, which up to a kilometer is recorded as its whole half meters, rounded down. Telling when a jumper is on the snow, and measuring along it, are only tested.
+- A jump starts at the gate, gets its outcome at its first tick on the snow, and never changes after that. It ends on the surface, and never under it. Its distance is the one measured there, which up to a kilometer is recorded as its whole half meters, rounded down. Finding where a flight meets the snow, and measuring along it, are only tested.
 - A jump's points follow from its distance, its landing and its wobbles, by the figures above. With the same style, a longer jump earns more. What counts as a wobble, a two-footed landing or a fall is only tested.
 
 **The contest**

@@ -13,8 +13,8 @@ test "a contest runs for three rounds, and its totals add up" {
   expect text_of(tab, "h1") == "You're 6th after round 1"
   tab.click("Next round")
 
-  // Ingrid has 379.0 after her second jump. Less the 130.7 carried and 60 for style, that's 188.3.
-  expect text_of(tab, ".facts dd") == "2 of 3 | 12 | 0.4 m/s ahead | 188.5 m"
+  // Ingrid has 379.0 after her second jump. Less the 130.2 carried and 60 for style, that's 188.8.
+  expect text_of(tab, ".facts dd") == "2 of 3 | 12 | 0.4 m/s ahead | 189.0 m"
   expect text_of(tab, ".ruling")
     == "The jury's trial jump from gate 13 went 132.5 m, past the K point, so the gate comes down to 12."
   play_round(tab)
@@ -23,11 +23,11 @@ test "a contest runs for three rounds, and its totals add up" {
   expect text_of(tab, "h1") == "You finish 6th" and not tab.is_visible("Next round")
   expect tab.texts(css("tbody tr")) == [
     "1 Ingrid 132.0 m 188.0 131.0 m 191.0 133.5 m 193.5 572.5",
-    "2 Oskar 128.5 m 188.5 126.5 m 185.0 129.0 m 188.4 561.9",
-    "3 Kenji 128.5 m 187.3 129.0 m 183.2 126.5 m 183.5 554.0",
-    "4 Mateja 121.0 m 177.0 114.0 m 170.0 120.0 m 180.0 527.0",
-    "5 Tuuli 107.0 m 167.0 102.0 m 162.0 103.0 m 163.0 492.0",
-    "6 You 82.5 m 130.7 80.5 m 129.0 79.5 m 127.7 387.4",
+    "2 Oskar 128.5 m 188.5 126.5 m 185.0 128.5 m 187.9 561.4",
+    "3 Kenji 128.0 m 186.8 128.5 m 182.7 126.5 m 183.5 553.0",
+    "4 Mateja 120.5 m 176.5 114.0 m 170.0 119.5 m 179.5 526.0",
+    "5 Tuuli 106.5 m 166.5 101.5 m 161.5 103.0 m 163.0 491.0",
+    "6 You 82.0 m 130.2 80.5 m 129.0 79.0 m 127.2 386.4",
   ]
 
   tab.click("Play again")
@@ -39,10 +39,10 @@ test "the marks show the distance, the style and their sum" {
   tab = open_game()
   tab.click("Jump")
   wait_for_marks(tab)
-  expect text_of(tab, ".marks h2") == "82.5 m · Two-footed"
+  expect text_of(tab, ".marks h2") == "82.0 m · Two-footed"
 
   // Style is 60, less 4 for the landing and 0.3 for each of 26 wobbles.
-  expect text_of(tab, ".marks dd") == "82.5 | 48.2 | 130.7"
+  expect text_of(tab, ".marks dd") == "82.0 | 48.2 | 130.2"
 }
 
 test "sweeping left when the page says to stand gives a telemark, and lying flat gives a fall" {
@@ -82,5 +82,5 @@ test "a practice jump doesn't count, and leaves nothing behind for the real one"
   expect text_of(tab, ".facts dd") == "1 of 3 | 13 | 0.1 m/s ahead | 129.0 m"
   expect text_of(tab, "hgroup p") == "K 130 m" and tab.stored(:local, "records") is none
   play_round(tab)
-  expect text_of(tab, "tbody tr:last-child") == "6 You 82.5 m 130.7 130.7"
+  expect text_of(tab, "tbody tr:last-child") == "6 You 82.0 m 130.2 130.2"
 }

@@ -77,6 +77,11 @@ pub fn Motion.next(self, conditions: Conditions, control: Control) -> Motion {
     next.velocity.y += spring_speed(offset, conditions.hill)
   }
 
+  // The snow cuts the last tick short.
+  if next.has_landed(conditions.hill) {
+    next.position = conditions.hill.snow_between(@position, next.position)
+  }
+
   next
 }
 

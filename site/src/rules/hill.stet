@@ -84,6 +84,17 @@ pub fn Hill.snow_height(self, x: F64) -> F64 {
 
 pub fn Hill.snow_at(self, x: F64) -> Vector { Vector { x, y: @snow_height(x) } }
 
+// Where a short, straight line from above the snow to below it goes in.
+pub fn Hill.snow_between(self, above: Vector, below: Vector) -> Vector {
+  var high = above, low = below
+  for _ in 0..20 {
+    middle = (high + low) * 0.5
+    if middle.y > @snow_height(middle.x) { high = middle } else { low = middle }
+  }
+
+  @snow_at(low.x)
+}
+
 // The direction of the snow, in degrees above level. It never looks across the drop at the lip.
 pub fn Hill.snow_degrees(self, x: F64) -> F64 {
   from = if x < 0.0 { x - 0.02 } else { x }

@@ -34,14 +34,14 @@ test "the best jump is kept for its own hill, and a contest's hill can't change 
   tab.click("Next round")
   expect tab.count(css("input")) == 0
   tab.reload()
-  expect text_of(tab, "hgroup p") == "K 130 m · your best 82.5 m"
+  expect text_of(tab, "hgroup p") == "K 130 m · your best 82.0 m"
   tab.visit("/?hill=2")
   expect text_of(tab, "hgroup p") == "K 100 m"
 }
 
 test "only a longer jump that's landed is a new best" {
   set_time_limit(3m)
-  (half_meters, falls, is_best) = each((164, false, true), (165, false, false), (10, true, false))
+  (half_meters, falls, is_best) = each((163, false, true), (164, false, false), (10, true, false))
   tab = open_game()
   before = `{"half_meters_by_hill":[[1,` + "{half_meters}" + `]]}`
   tab.store(:local, "records", before)
@@ -74,6 +74,6 @@ test "two tabs that jump at once, on different hills, both keep their bests" {
   on_second = text_of(second, ".marks dl > :first-child dd")
   first.reload()
   second.reload()
-  expect text_of(first, "hgroup p") == "K 130 m · your best 82.5 m"
+  expect text_of(first, "hgroup p") == "K 130 m · your best 82.0 m"
   expect text_of(second, "hgroup p") == "K 100 m · your best {on_second} m"
 }

@@ -24,14 +24,15 @@ test "the chart draws the chosen flight to its landing, and marks and lists its 
     "The jury's trial jump 128.5 m",
     "Weak takeoff 0–8 m −8.0 m",
     "The air tore away 8–73 m −38.0 m",
-    "This flight 82.5 m",
+    "Came down early 73–82 m −0.5 m",
+    "This flight 82.0 m",
   ]
-  expect colors_at(tab, 82.5, 132.0)[0] == Jumper.you.color
+  expect colors_at(tab, 82.0, 132.0)[0] == Jumper.you.color
   expect colors_at(tab, 39.0, 132.0).has(red)
 
   // This flight lost the most, so in the lower plot it ends just above the bottom.
   box = tab.bounding_box(css("#chart"))
-  end = tab.color_at(css("#chart"), 34.0 + (box.width - 90.0) * 82.5 / 132.0, box.height - 27.0)
+  end = tab.color_at(css("#chart"), 34.0 + (box.width - 90.0) * 82.0 / 132.0, box.height - 27.0)
   expect (end.r, end.g, end.b) == (255, 165, 61)
 
   tab.click("Kenji")
@@ -39,7 +40,7 @@ test "the chart draws the chosen flight to its landing, and marks and lists its 
   expect text_of(tab, ".account h2") == "Kenji, round 1"
   expect tab.texts(css(".account li")).has("Flew near the edge 44–78 m +1.0 m")
   expect colors_at(tab, 60.0, 132.0).has(green)
-  expect colors_at(tab, 82.5, 132.0)[0] == "faint"
+  expect colors_at(tab, 82.0, 132.0)[0] == "faint"
 
   tab.resize(390, 800)
   wait(400ms)
@@ -61,6 +62,6 @@ test "the chart opens on the latest round, and can go back to an earlier one" {
   expect colors_at(tab, 123.0, 131.0)[0] == Jumper.you.color
   tab.click("Round 1")
   wait(400ms)
-  expect text_of(tab, ".account li:last-child") == "This flight 82.5 m"
-  expect colors_at(tab, 82.5, 132.0)[0] == Jumper.you.color
+  expect text_of(tab, ".account li:last-child") == "This flight 82.0 m"
+  expect colors_at(tab, 82.0, 132.0)[0] == Jumper.you.color
 }

@@ -16,7 +16,7 @@ test "a pause holds the flight still, lets go of the keys, and leaves the jump a
   wait(600ms)
   expect text_of(tab, ".odometer") == held_at and text_of(tab, ".cue") == "Get ready…"
   wait_for_marks(tab)
-  expect text_of(tab, ".marks h2") == "82.5 m · Two-footed"
+  expect text_of(tab, ".marks h2") == "82.0 m · Two-footed"
 }
 
 test "leaving the tab pauses a jump, and a jump that counts can't be abandoned" {

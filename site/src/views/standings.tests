@@ -79,8 +79,8 @@ test "matching Ingrid's points shares her place, skips the next, and in the end 
   jump_for(tab, 1880, Venue { number: 1, round_index: 0, gate: 13 })
   expect text_of(tab, "h1") == "You're joint 2nd after round 1"
   expect standings(tab) == [
-    "1 Oskar 188.5", "2 Ingrid 188.0", "2 You 188.0", "4 Kenji 187.3", "5 Mateja 177.0",
-    "6 Tuuli 167.0",
+    "1 Oskar 188.5", "2 Ingrid 188.0", "2 You 188.0", "4 Kenji 186.8", "5 Mateja 176.5",
+    "6 Tuuli 166.5",
   ]
 
   tab.click("Next round")
@@ -91,7 +91,7 @@ test "matching Ingrid's points shares her place, skips the next, and in the end 
   jump_for(tab, 1935, Venue { number: 1, round_index: 2, gate: 11 })
   expect text_of(tab, "h1") == "You share the win!"
   expect standings(tab) == [
-    "1 Ingrid 572.5", "1 You 572.5", "3 Oskar 561.9", "4 Kenji 554.0", "5 Mateja 527.0",
-    "6 Tuuli 492.0",
+    "1 Ingrid 572.5", "1 You 572.5", "3 Oskar 561.4", "4 Kenji 553.0", "5 Mateja 526.0",
+    "6 Tuuli 491.0",
   ]
 }
