@@ -1,5 +1,6 @@
 import ./helpers { Hand, Venue }
 import ./hill { Hill }
+import ./jumpers { Jumper }
 import ./pilot { Pilot }
 import ./round { Round }
 import ./wind { Pocket, Wind }
@@ -44,6 +45,18 @@ test "a loss is marked where the mistake was made" {
 
   // The air takes some meters more to cling again.
   expect 32.0 < told.checkpoints[told.swings[0].to].meters < 42.0
+}
+
+// The name of the swing that a flight was in, so far down the hill.
+fn label_at(told: Story, meters: F64) -> Text? {
+  points = told.checkpoints
+  told.swings.first_where(it => points[it.from].meters < meters <= points[it.to].meters)?.label()
+}
+
+test "Mateja's loss of nearly 3 meters on hill 48 is marked, though the same glide wins it back" {
+  told = Story.of_jump(Round(Hill.numbered(48), 0, 14).jumps[Int(Jumper.mateja)])
+  expect label_at(told, 52.0) == "Flew too flat"
+  expect label_at(told, 78.0) == "Flew near the edge"
 }
 
 test "the swings add up to the recorded distance less the trial's" {
