@@ -59,6 +59,39 @@ test "Mateja's loss of nearly 3 meters on hill 48 is marked, though the same gli
   expect label_at(told, 78.0) == "Flew near the edge"
 }
 
+type Degrees = Int where 0 <= it <= 14
+
+// A jumper who drifts between bold and timid, and so both gains and loses.
+data Drifter { margin: Degrees, sway: Degrees, phase: u8 }
+
+fn Drifter.story(self, venue: Venue) -> Story {
+  flying = Pilot { margin: F64(@margin), sway: F64(@sway), phase: F64(@phase) }
+  Story.of_jump(flying.fly(venue.conditions()))
+}
+
+test "wherever one kind of flying gains or loses a meter, the chart has a swing that says so" (
+  venue: Venue,
+  drifter: Drifter,
+  hand: Hand,
+) {
+  for told in [drifter.story(venue), Story.of_jump(hand.fly(venue.conditions()))] {
+    points = told.checkpoints
+    for from in 0..points.size {
+      for to in from + 1..points.size {
+        if points[to].cause != points[from + 1].cause { break }
+        change = points[to].forecast - points[from].forecast
+        if change.abs() < 1.0 { continue }
+        expect told.swings.any(
+          it => it.from < to and from < it.to and it.is_gain() == (change > 0.0)
+        )
+
+        // Nor does a swing the other way swallow it.
+        expect told.swings.all(it => from < it.from or it.to < to or it.is_gain() == (change > 0.0))
+      }
+    }
+  }
+}
+
 test "the swings add up to the recorded distance less the trial's" {
   held = Round(Hill.numbered(each(1..=8)), 0, 14)
   trial = held.trial.outcome else panic("no landing")
