@@ -24,7 +24,7 @@ A practice jump doesn't count, and has a coach's ring to follow. Escape pauses. 
 - Distances are measured along the snow to where a flight first meets it, and rounded down to whole half meters. The jury goes by that recorded distance too.
 - A jump earns a point for each meter, and 60 for style. The judges take off 4 for a two-footed landing, 15 for a fall, and up to 9 for time in torn air.
 - Equal totals share a place, and the places that they fill are skipped, as in 1, 1, 3.
-- The chart asks, at each point of a flight, where it would have landed if the trial jumper had taken over there. A gain or a loss is a change in that answer.
+- The chart asks, at each point of a flight, where it would have landed if the trial jumper had taken over there. A gain or a loss is a change in that answer. It runs until its cause changes, or the answer turns back by a meter.
 
 ## What's proved
 

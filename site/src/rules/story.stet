@@ -11,6 +11,10 @@ import ./pilot
 
 const ticks_per_checkpoint = 8
 
+// A forecast has to go back by so many half meters to end a swing, or a shaky hand would fill the
+// chart with marks.
+const least_turn = 2
+
 // Air that rises faster than this, in meters a second, counts as being in a pocket.
 const pocket_rise = 0.5
 
@@ -103,19 +107,37 @@ fn swings_of(checkpoints: [Checkpoint]) -> List<Swing> {
   claim every swing in result { is_true_to(swing, checkpoints) }
 
   var swings = List<Swing>(), from: Size = 0
-  for to in 1..checkpoints.size {
+  while from + 1 < checkpoints.size {
+    invariant from < checkpoints.size
     invariant swings.sum(swing => swing.half_meters)
       == checkpoints[from].worth() - checkpoints[0].worth()
-    invariant from < to and (to < checkpoints.size or from == to - 1)
 
+    to = end_of_swing(checkpoints, from)
     cause = checkpoints[to].cause
-    if to + 1 < checkpoints.size and checkpoints[to + 1].cause == cause { continue }
     half_meters = checkpoints[to].worth() - checkpoints[from].worth()
     if half_meters != 0 { swings.push(Swing { cause, from, to, half_meters }) }
     from = to
   }
 
   swings
+}
+
+// A swing ends where its cause does. It also ends where the forecast turns back, so that a gain and
+// a loss can't hide each other.
+fn end_of_swing(points: [Checkpoint], from: Size) -> Size {
+  require from + 1 < points.size
+  claim from < result < points.size
+
+  var best = from, worst = from
+  for at in from + 1..points.size {
+    if points[at].cause != points[from + 1].cause { return at - 1 }
+    if points[at].forecast > points[best].forecast { best = at }
+    if points[at].forecast < points[worst].forecast { worst = at }
+    if best > from and points[best].worth() - points[at].worth() >= least_turn { return best }
+    if worst > from and points[at].worth() - points[worst].worth() >= least_turn { return worst }
+  }
+
+  points.size - 1
 }
 
 spec fn is_true_to(swing: Swing, checkpoints: [Checkpoint]) -> Bool {

@@ -23,12 +23,12 @@ test "the chart draws the chosen flight to its landing, and marks and lists its 
   expect tab.texts(css(".account li")) == [
     "The jury's trial jump 128.5 m",
     "Weak takeoff 0–8 m −8.0 m",
-    "The air tore away 8–73 m −38.0 m",
+    "The air tore away 10–73 m −38.0 m",
     "Came down early 73–82 m −0.5 m",
     "This flight 82.0 m",
   ]
   expect colors_at(tab, 82.0, 132.0)[0] == Jumper.you.color
-  expect colors_at(tab, 39.0, 132.0).has(red)
+  expect colors_at(tab, 41.0, 132.0).has(red)
 
   // This flight lost the most, so in the lower plot it ends just above the bottom.
   box = tab.bounding_box(css("#chart"))
