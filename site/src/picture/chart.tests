@@ -1,4 +1,4 @@
-import ../rules/helpers { Venue }
+import ../rules/helpers { Drifter, Hand, Venue }
 import ../rules/jump { Jump }
 import ../rules/jury { trial_pilot }
 import ../rules/pilot { Pilot }
@@ -24,4 +24,22 @@ test "a short mistake in a long glide is marked where it was made" {
   told = Story.of_jump(flown)
   expect told.swings.size == 1
   expect 48.0 < meters_of_mark(told, told.swings[0]) < 55.0
+}
+
+test "a gain is marked where the flight was gaining, and a loss where it was losing" (
+  venue: Venue,
+  drifter: Drifter,
+  hand: Hand,
+) {
+  for flown in [drifter.fly(venue.conditions()), hand.fly(venue.conditions())] {
+    told = Story.of_jump(flown)
+    points = told.checkpoints
+    for swing in told.swings {
+      meters = meters_of_mark(told, swing)
+      at = points.find_where(point => point.meters >= meters) else panic("it's past the landing")
+      change = points[at].forecast - points[max(at - 1, 0)].forecast
+      expect if swing.is_gain() { change > 0.0 } else { change < 0.0 }
+      expect swing.from < at <= swing.to
+    }
+  }
 }

@@ -2,6 +2,7 @@
 import ./flight { Conditions, Control }
 import ./hill { Gate, Hill, HillNumber }
 import ./jump { Jump }
+import ./pilot { Pilot }
 import ./wind { Wind }
 
 pub type RoundIndex = Int where 0 <= it <= 2
@@ -31,4 +32,13 @@ pub fn Hand.fly(self, conditions: Conditions) -> Jump {
   }
 
   flown
+}
+
+pub type Degrees = Int where 0 <= it <= 14
+
+// Drifts between bold and timid, and so both gains and loses.
+pub data Drifter { margin: Degrees, sway: Degrees, phase: u8 }
+
+pub fn Drifter.fly(self, conditions: Conditions) -> Jump {
+  Pilot { margin: F64(@margin), sway: F64(@sway), phase: F64(@phase) }.fly(conditions)
 }

@@ -1,4 +1,4 @@
-import ./helpers { Hand, Venue }
+import ./helpers { Drifter, Hand, Venue }
 import ./hill { Hill }
 import ./jumpers { Jumper }
 import ./pilot { Pilot }
@@ -59,22 +59,13 @@ test "Mateja's loss of nearly 3 meters on hill 48 is marked, though the same gli
   expect label_at(told, 78.0) == "Flew near the edge"
 }
 
-type Degrees = Int where 0 <= it <= 14
-
-// A jumper who drifts between bold and timid, and so both gains and loses.
-data Drifter { margin: Degrees, sway: Degrees, phase: u8 }
-
-fn Drifter.story(self, venue: Venue) -> Story {
-  flying = Pilot { margin: F64(@margin), sway: F64(@sway), phase: F64(@phase) }
-  Story.of_jump(flying.fly(venue.conditions()))
-}
-
 test "wherever one kind of flying gains or loses a meter, the chart has a swing that says so" (
   venue: Venue,
   drifter: Drifter,
   hand: Hand,
 ) {
-  for told in [drifter.story(venue), Story.of_jump(hand.fly(venue.conditions()))] {
+  for flown in [drifter.fly(venue.conditions()), hand.fly(venue.conditions())] {
+    told = Story.of_jump(flown)
     points = told.checkpoints
     for from in 0..points.size {
       for to in from + 1..points.size {
