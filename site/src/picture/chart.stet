@@ -80,9 +80,9 @@ fn draw_flight(pen: Pen, layout: Layout, flown: Trace, width: F64, is_dashed: Bo
   pen.set_line_dash(List<F64>())
 }
 
-// A swing is marked on the flight's path, at the middle of its stretch.
+// A swing is marked on the flight's path.
 fn mark_at(layout: Layout, flown: Trace, swing: Swing) -> Vector {
-  point = flown.story.checkpoints[(swing.from + swing.to) / 2]
+  point = flown.story.middle_of(swing)
   Vector { x: layout.meters.at(point.meters), y: layout.height.at(point.height) }
 }
 

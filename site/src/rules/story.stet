@@ -146,6 +146,14 @@ spec fn is_true_to(swing: Swing, checkpoints: [Checkpoint]) -> Bool {
     and swing.half_meters == checkpoints[swing.to].worth() - checkpoints[swing.from].worth()
 }
 
+// The checkpoint by which half of a swing had been gained or lost.
+pub fn Story.middle_of(self, swing: Swing) -> Checkpoint {
+  half = (@checkpoints[swing.from].forecast + @checkpoints[swing.to].forecast) / 2.0
+  stretch = @checkpoints[swing.from + 1..swing.to + 1]
+  middle = stretch.first_where(point => (point.forecast > half) == swing.is_gain())
+  middle else panic("a swing ends past its middle")
+}
+
 pub fn Swing.is_gain(self) -> Bool { @half_meters > 0 }
 
 pub fn Swing.label(self) -> Text {

@@ -28,7 +28,9 @@ test "the chart draws the chosen flight to its landing, and marks and lists its 
     "This flight 82.0 m",
   ]
   expect colors_at(tab, 82.0, 132.0)[0] == Jumper.you.color
-  expect colors_at(tab, 41.0, 132.0).has(red)
+
+  // Half of the 38 meters are gone by 30.
+  expect colors_at(tab, 30.0, 132.0).has(red)
 
   // This flight lost the most, so in the lower plot it ends just above the bottom.
   box = tab.bounding_box(css("#chart"))
@@ -39,7 +41,7 @@ test "the chart draws the chosen flight to its landing, and marks and lists its 
   wait(400ms)
   expect text_of(tab, ".account h2") == "Kenji, round 1"
   expect tab.texts(css(".account li")).has("Flew near the edge 44–78 m +1.0 m")
-  expect colors_at(tab, 60.0, 132.0).has(green)
+  expect colors_at(tab, 48.2, 132.0).has(green)
   expect colors_at(tab, 82.0, 132.0)[0] == "faint"
 
   tab.resize(390, 800)
