@@ -1,5 +1,5 @@
-import test_tabs { wait }
-import ../helpers { open_game, text_of, wait_for_lip, wait_for_marks }
+import test_tabs { BrowserTab, css, wait }
+import ../helpers { open_game, point, text_of, wait_for_lip, wait_for_marks }
 
 with test_tabs
 
@@ -36,4 +36,25 @@ test "a practice can be ended from the pause, and the next jump isn't paused" {
   tab.click("End practice")
   tab.click("Jump")
   wait_for_lip(tab)
+}
+
+// Whether the dot that shows the player's aim is at these shares of the window.
+fn aims_at(tab: BrowserTab, x: F64, y: F64) -> Bool {
+  dot = tab.color_at(css(".stage"), x * 800.0, y * 600.0)
+  (dot.r, dot.g, dot.b) == (255, 255, 255)
+}
+
+test "an arrow key moves the aim while the player gets ready, as a mouse does" {
+  tab = open_game()
+  tab.click("Jump")
+  wait_for_lip(tab)
+  tab.press("escape")
+  tab.press("enter")
+  point(tab, 0.7, 0.2)
+  wait(200ms)
+  expect aims_at(tab, 0.7, 0.2)
+  tab.key_down("right")
+  wait(1s)
+  expect text_of(tab, ".cue") == "Get ready…"
+  expect aims_at(tab, 0.86, 0.2) and not aims_at(tab, 0.7, 0.2)
 }
