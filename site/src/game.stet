@@ -101,8 +101,10 @@ pub fn advance(seconds: F64) {
   match @phase {
     :briefing => replay_trial(seconds)
     :jumping if @is_paused => return
-    :jumping if @resumes_in > 0.0 => @resumes_in = max(0.0, @resumes_in - seconds)
-    :jumping => fly(seconds)
+    :jumping => {
+      controls.apply_keys(seconds, @shown.is_landing())
+      if @resumes_in > 0.0 { @resumes_in = max(0.0, @resumes_in - seconds) } else { fly(seconds) }
+    }
     :results => return
   }
 }
@@ -114,7 +116,6 @@ fn replay_trial(seconds: F64) {
 }
 
 fn fly(seconds: F64) {
-  controls.apply_keys(seconds, @shown.is_landing())
   control = Control { ..controls.pointer.pose(), springs: @wants_spring }
   ticks_before = @shown.jump.past.size
   @shown.play(seconds, _ => control)
