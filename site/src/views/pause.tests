@@ -38,6 +38,16 @@ test "a practice can be ended from the pause, and the next jump isn't paused" {
   wait_for_lip(tab)
 }
 
+test "a jump stays paused when Escape is held long enough to repeat" {
+  tab = open_game()
+  tab.click("Jump")
+  tab.key_down("escape")
+  tab.key_repeat("escape")
+  tab.key_up("escape")
+  wait(3s)
+  expect tab.is_visible("Fly on") and text_of(tab, ".odometer") == "0 km/h"
+}
+
 // Whether the dot that shows the player's aim is at these shares of the window.
 fn aims_at(tab: BrowserTab, x: F64, y: F64) -> Bool {
   dot = tab.color_at(css(".stage"), x * 800.0, y * 600.0)
