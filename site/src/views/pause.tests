@@ -48,6 +48,24 @@ test "a jump stays paused when Escape is held long enough to repeat" {
   expect tab.is_visible("Fly on") and text_of(tab, ".odometer") == "0 km/h"
 }
 
+test "each press of Escape pauses or resumes once, however long it's held" {
+  set_time_limit(2m)
+  repeats = each(0..=3)
+  tab = open_game()
+  tab.click("Jump")
+  for is_paused in [true, false, true, false] {
+    tab.key_down("escape")
+    for _ in 0..repeats {
+      tab.key_repeat("escape")
+      expect tab.is_visible("Fly on") == is_paused
+    }
+
+    tab.key_up("escape")
+    wait(200ms)
+    expect tab.is_visible("Fly on") == is_paused
+  }
+}
+
 // Whether the dot that shows the player's aim is at these shares of the window.
 fn aims_at(tab: BrowserTab, x: F64, y: F64) -> Bool {
   dot = tab.color_at(css(".stage"), x * 800.0, y * 600.0)
