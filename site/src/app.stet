@@ -76,7 +76,7 @@ fn press(event: KeyEvent) {
   match event.key {
     "ArrowUp" | "ArrowDown" | "ArrowLeft" | "ArrowRight" => controls.hold(event.key)
     " " => if not event.repeat { game.spring() }
-    "Escape" => interrupt()
+    "Escape" => if not event.repeat { interrupt() }
     else => return
   }
 

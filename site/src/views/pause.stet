@@ -2,8 +2,13 @@ import widgets/dialog
 import ../game
 import ./briefing { HowToFly }
 
+// The Escape that opened this may still be held, so only a fresh press closes it.
 pub view Paused() {
-  <dialog.Dialog aria-label="Paused" on.close={game.resume()}>
+  <dialog.Dialog
+    aria-label="Paused"
+    on.close={game.resume()}
+    on.keydown.escape={if event.repeat { event.prevent_default() }}
+  >
     <div class="stack">
       <h2>"Paused"</h2>
       <HowToFly/>
