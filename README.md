@@ -28,7 +28,7 @@ A practice jump doesn't count, and has a coach's ring to follow. Escape pauses. 
 
 ## What's proved
 
-These are claims in site/src/rules/, apart from the last. They cover the calls that return: that every flight comes down is only tested.
+These are claims in site/src/rules/, apart from those on best jumps, which are in records.stet and app.stet. They cover the calls that return: that every flight comes down is only tested.
 
 **The gate**
 - The jury lowers the gate only from one whose trial went past the K point. It stops at a gate whose trial didn't, or at the lowest. How far a trial flies is only tested.
@@ -51,7 +51,8 @@ These are claims in site/src/rules/, apart from the last. They cover the calls t
 - However a jump is flown, its account opens at the trial's distance and closes at the recorded one, and its gains and losses add up to the difference. Where each is marked, the cause that's named, and whose flight the chart shows it under are only tested.
 
 **Best jumps**
-- The page offers a jump as a best only after the contest has counted one, so a practice can't set a best. This claim is in site/src/app.stet, and rests on Stet's experimental model of pages. That it's the same jump, kept under its own hill, and only if it's longer and no fall, is only tested.
+- A jump becomes a hill's best just when it's no fall, and is longer than the best so far. It changes no other hill's, so no jump loses or shortens a best. Saving the bests in the browser, and reading them back, are only tested.
+- The page offers as a best only the marks of a jump that the contest has counted, under that jump's own hill. So a practice can't set one. This rests on Stet's experimental model of pages. That every counted jump is offered is only tested.
 
 ## What's checked as it runs
 

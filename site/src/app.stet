@@ -14,8 +14,12 @@ import ./views/pause { Paused }
 import ./views/results { Results }
 import ./views/stage { Stage }
 
-// Only a jump that the contest has counted can become a best.
-claim before records.offer(_, _) { Contest.record returned true }
+// Only a jump that the contest has counted can become a best, and only on its own hill.
+claim before records.offer(number, offered) {
+  any Contest.record(_, counted) returned true {
+    counted.outcome == offered and counted.conditions.hill.number == number
+  }
+}
 
 // The marks wait a moment, so that the landing can be seen.
 const judging_seconds = 1.0

@@ -14,13 +14,28 @@ pub fn best_on(number: HillNumber) -> Distance? {
   Distance { half_meters: try @saved.value.half_meters_by_hill.get(number) }
 }
 
-// Returns whether the jump is a new best. As on a real hill, a fall sets no record.
+// Returns whether the jump is a new best.
 pub fn offer(number: HillNumber, outcome: Outcome) -> Bool {
-  if outcome.landing == :fall { return false }
-  @saved.change(it => {
-    edit best = it.half_meters_by_hill.get_or_insert(number, 0)
-    is_better = outcome.distance.half_meters > best
-    if is_better { best = outcome.distance.half_meters }
-    is_better
-  })
+  @saved.change(it => it.keep_if_best(number, outcome))
+}
+
+// As on a real hill, a fall sets no record.
+fn Records.keep_if_best(edit self, number: HillNumber, outcome: Outcome) -> Bool {
+  spec before = old @half_meters_by_hill
+  spec flown = outcome.distance.half_meters
+  claim result == (outcome.landing != :fall and flown > (before.get(number) else 0))
+  claim every hill: Int {
+    @half_meters_by_hill.get(hill)
+      == if result and hill == number { some(flown) } else { before.get(hill) }
+  }
+
+  // No best is lost or shortened, on this hill or another.
+  claim every hill, best in before {
+    @half_meters_by_hill.get(hill) is some(kept) and kept >= best
+  }
+
+  to_beat = @half_meters_by_hill.get(number) else 0
+  if outcome.landing == :fall or outcome.distance.half_meters <= to_beat { return false }
+  @half_meters_by_hill[number] = outcome.distance.half_meters
+  true
 }
