@@ -8,14 +8,6 @@ It's a web page written in Stet, whose pages are experimental. It has been tried
     stet test           # runs the tests, which need Chromium
     stet prove          # proves the claims
 
-## Questions for the owner
-
-The spec doesn't settle these.
-
-- **Should a reload keep the contest?** Today it starts again without a warning, and only bests are kept. The finished rounds could be saved, but a reload in midair would then need a rule, or it would give a second try at that jump.
-- **Should the chart tell the spring from the pose?** Today it calls any loss in about the first 8 meters a "Weak takeoff", even when the spring was perfect and torn air was to blame. Telling them apart would add a mark to many flights.
-- **Should the jury go by the recorded distance?** Today it does, so a trial of 130.4 m on a K 130 hill counts as 130.0, and the gate stays. By the exact distance it would come down, after a trial that the briefing shows as level with the K point.
-
 ## How to fly
 
 1. **Spring.** Click, tap or press Space as the gold ring closes on the lip.
@@ -31,7 +23,10 @@ A practice jump doesn't count, and has a coach's ring to follow. Escape pauses. 
 - Everyone in a round gets the same gate and wind, and one jump.
 - Distances are measured along the snow to where a flight first meets it, and rounded down to whole half meters. The jury goes by that recorded distance too.
 - A jump earns a point for each meter, and 60 for style. The judges take off 4 for a two-footed landing, 15 for a fall, and up to 9 for time in torn air.
+- Below each flight's account are its points: the distance, the 60 for style, each deduction that isn't nothing, and their sum.
 - Equal totals share a place, and the places that they fill are skipped, as in 1, 1, 3.
+- The briefing gives the distance to lead, and the hill has a line there. If that's more than a quarter past the K point, it's "Out of reach", and there's no line.
+- No cue touches a button, in a window of 320 pixels or wider. The rivals' names keep clear of the jumper and the ribbons.
 - The chart asks, at each point of a flight, where it would have landed if the trial jumper had taken over there. A gain or a loss is a change in that answer. It runs until its cause changes, or the answer turns back by a meter, and is marked where half of it had been made.
 
 ## What's proved
