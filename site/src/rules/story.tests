@@ -1,3 +1,4 @@
+import ./flight { Control }
 import ./helpers { Drifter, Hand, Venue }
 import ./hill { Hill }
 import ./jumpers { Jumper }
@@ -36,6 +37,44 @@ test "each kind of flying is given its own name" {
   expect labels(story_with(Pilot { margin: 1.0 }, 55.0, 66.0)) == ["Rode the rising air"]
   expect labels(story_with(Pilot { margin: 7.0, stands_at: 0.45 }, 80.0, 999.0))
     == ["Came down early"]
+}
+
+// The distance and the account of a jump in round 1 on hill 1. It's flown as the trial was, except
+// for where it springs, and any pose that it holds until 7 meters past the lip.
+fn on_hill_1(springs_at: F64, pose: Control? = none) -> List<Text> {
+  first_round = Venue { number: 1, gate: 13 }.conditions()
+  var flown = Jump(first_round)
+  while flown.outcome is none {
+    usual = Pilot { ..trial_pilot, springs_at }.control(flown.now, first_round)
+    held = if flown.now.position.x < 7.0 { pose else usual } else { usual }
+    flown.advance(Control { ..held, springs: usual.springs })
+  }
+
+  distance = flown.outcome?.distance else panic("no landing")
+  lines = Story.of_jump(flown).swings.map(it => "{it.label()} {change_label(it.half_meters)}")
+  [distance.label()] + lines
+}
+
+const no_spring = 99.0
+const upright = Control { body: 60.0, skis: 40.0 }
+const flat = Control { body: 0.0, skis: -15.0 }
+
+test "a poor pose after a perfect spring is named as it would be later in the flight" {
+  expect on_hill_1(0.0, pose: upright) == ["123.0 m", "The air tore away −5.5"]
+  expect on_hill_1(0.0, pose: flat) == ["119.0 m", "Flew too flat −9.5"]
+}
+
+test "a spring has a line that says what was wrong with it, unless it's worth nothing" {
+  expect on_hill_1(0.0) == ["128.5 m"]
+  expect on_hill_1(no_spring) == ["120.0 m", "No spring −8.5"]
+  expect on_hill_1(-3.0) == ["125.0 m", "Sprang early −3.5"]
+  expect on_hill_1(3.0) == ["125.0 m", "Sprang late −3.5"]
+  expect on_hill_1(0.7) == ["127.5 m", "Timing of the spring −1.0"]
+}
+
+test "a missed spring and a poor pose each have their own line" {
+  expect on_hill_1(no_spring, pose: upright)
+    == ["113.0 m", "No spring −8.5", "The air tore away −7.0"]
 }
 
 test "a loss is marked where the mistake was made" {
