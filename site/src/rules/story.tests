@@ -77,6 +77,49 @@ test "a missed spring and a poor pose each have their own line" {
     == ["113.0 m", "No spring −8.5", "The air tore away −7.0"]
 }
 
+// The line that a jump's spring should have. The trial jumper goes down again, and springs in the
+// same tick as this one did.
+fn spring_lines(flown: Jump) -> List<(Text, Int)> {
+  spring_tick = flown.past.count(motion => motion.sprang_at is none) - 1
+  var again = Jump(flown.conditions)
+  while again.outcome is none {
+    usual = trial_pilot.control(again.now, flown.conditions)
+    again.advance(Control { ..usual, springs: again.past.size == spring_tick })
+  }
+
+  trial = trial_pilot.fly(flown.conditions).outcome else panic("no landing")
+  worth = (again.outcome else panic("no landing")).distance.half_meters - trial.distance.half_meters
+  name = match flown.now.sprang_at {
+    none => "No spring"
+    some(offset) if offset < -1.0 => "Sprang early"
+    some(offset) if offset > 1.0 => "Sprang late"
+    some(_) => "Timing of the spring"
+  }
+
+  if worth == 0 { [] } else { [(name, worth)] }
+}
+
+fn lines_of(flown: Jump) -> List<(Text, Int)> {
+  Story.of_jump(flown).swings.map(swing => (swing.label(), swing.half_meters))
+}
+
+test "the pose is never blamed for the spring" (venue: Venue, decimeters: i8) {
+  flown = Pilot { ..trial_pilot, springs_at: F64(decimeters) / 10.0 }.fly(venue.conditions())
+  expect lines_of(flown) == spring_lines(flown)
+}
+
+const pose_names: List<Text> = [
+  "Flew near the edge", "Flew too flat", "Rode the rising air", "Wasted the rising air",
+  "Brushed the limit", "The air tore away", "Stretched the landing", "Came down early",
+]
+
+test "the spring is never blamed for the pose" (venue: Venue, hand: Hand, drifter: Drifter) {
+  for flown in [hand.fly(venue.conditions()), drifter.fly(venue.conditions())] {
+    lines = lines_of(flown)
+    expect lines == spring_lines(flown) + lines.filter(line => pose_names.has(line.0))
+  }
+}
+
 test "a loss is marked where the mistake was made" {
   told = story_with(Pilot { margin: -3.0 }, given.hill.x_at(25.0), given.hill.x_at(32.0))
   expect labels(told) == ["The air tore away"]
