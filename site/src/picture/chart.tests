@@ -36,8 +36,11 @@ test "a gain is marked where the flight was gaining, and a loss where it was los
     points = told.checkpoints
     for swing in told.swings {
       meters = meters_of_mark(told, swing)
-      at = points.find_where(point => point.meters >= meters) else panic("it's past the landing")
-      change = points[at].forecast - points[max(at - 1, 0)].forecast
+      expect (meters == 0.0) == (swing.cause is :spring(_))
+
+      // Two checkpoints are at the lip, and the spring comes between them.
+      at = points.find_last_where(point => point.meters <= meters) else panic("it's on the inrun")
+      change = points[at].forecast - points[at - 1].forecast
       expect if swing.is_gain() { change > 0.0 } else { change < 0.0 }
       expect swing.from < at <= swing.to
     }

@@ -18,6 +18,11 @@ const spring_strength = 0.11
 // A spring counts within so many meters either side of the lip, and is strongest at the lip.
 pub const spring_reach = 7.0
 
+// A spring is perfect within so many meters of the lip.
+const perfect_reach = 1.0
+
+pub type Spring = perfect | early | late | missed
+
 // All that bears on a jump, apart from what the jumper does.
 pub data Conditions { hill: Hill, gate: Gate, wind: Wind }
 
@@ -65,6 +70,12 @@ pub fn Motion.lands_within(self, seconds: F64, hill: Hill) -> Bool {
 pub fn Motion.is_torn(self) -> Bool { @body.airflow() == :torn or @skis.airflow() == :torn }
 
 pub fn Motion.can_spring(self) -> Bool { @sprang_at is none and @position.x.abs() < spring_reach }
+
+pub fn Motion.spring(self) -> Spring {
+  offset = @sprang_at else return :missed
+  if offset.abs() <= perfect_reach { return :perfect }
+  if offset < 0.0 { :early } else { :late }
+}
 
 pub fn Motion.next(self, conditions: Conditions, control: Control) -> Motion {
   var next = if @is_on_inrun() { @slid(conditions.hill) } else { @flown(conditions, control) }

@@ -1,13 +1,15 @@
 // Where a flight gained or lost distance.
 //
-// At each checkpoint we ask where the flight would have landed if the jury's trial jumper had taken
-// over there. At the gate that forecast is the trial's distance, and at the snow it's the flight's
-// own. So each change in the forecast is what that stretch of flying was worth.
+// Each checkpoint has a forecast of where the flight will land. The first is the jury's trial jump.
+// The rest are flown by a stand-in, who is the trial jumper with this jumper's spring. It starts
+// from the gate for the second, so that change is what the spring was worth. After that it takes
+// over at the checkpoint, so each change is what the pose was worth over that stretch. At the snow,
+// the forecast is the flight's own distance.
 import ./distance { Distance }
-import ./flight { Conditions, Motion }
+import ./flight { Conditions, Motion, Spring }
 import ./jump { Jump }
 import ./jury { trial_pilot }
-import ./pilot
+import ./pilot { Pilot }
 
 const ticks_per_checkpoint = 8
 
@@ -18,12 +20,17 @@ const least_turn = 2
 // Air that rises faster than this, in meters a second, counts as being in a pocket.
 const pocket_rise = 0.5
 
-pub table Cause | gain: Str               | loss: Str {
-  takeoff       | "Strong takeoff"        | "Weak takeoff"
-  glide         | "Flew near the edge"    | "Flew too flat"
-  pocket        | "Rode the rising air"   | "Wasted the rising air"
-  torn          | "Brushed the limit"     | "The air tore away"
-  landing       | "Stretched the landing" | "Came down early"
+// The pose moves each tick's place by a hair, which mustn't make the stand-in spring a tick late.
+// So it's ready so many meters sooner, which is well under a tick's travel.
+const spring_leeway = 0.05
+
+pub type Cause = spring(Spring) | pose(Flying)
+
+pub table Flying | gain: Str               | loss: Str {
+  glide          | "Flew near the edge"    | "Flew too flat"
+  pocket         | "Rode the rising air"   | "Wasted the rising air"
+  torn           | "Brushed the limit"     | "The air tore away"
+  landing        | "Stretched the landing" | "Came down early"
 }
 
 // `meters` is how far down the hill it is, and `cause` is what was going on since the last one.
@@ -50,9 +57,17 @@ pub fn Story.of_jump(flown: Jump) -> Story {
   }
 
   path = flown.past.filter(motion => not motion.is_on_inrun()) + [flown.now]
-  at_lip = checkpoint(path[0], flown.conditions, :takeoff)
-  from_gate = forecast(flight.at_gate(flown.conditions), flown.conditions)
-  var checkpoints: List<Checkpoint> = [Checkpoint { ..at_lip, meters: 0.0, forecast: from_gate }]
+  stand_in = stand_in_for(flown.now.sprang_at)
+  gate = flight.at_gate(flown.conditions)
+  at_lip = Checkpoint {
+    meters: 0.0,
+    height: max(0.0, path[0].height(flown.conditions.hill)),
+    forecast: forecast(stand_in, gate, flown.conditions),
+    cause: :spring(flown.now.spring()),
+  }
+
+  as_trial = Checkpoint { ..at_lip, forecast: forecast(trial_pilot, gate, flown.conditions) }
+  var checkpoints: List<Checkpoint> = [as_trial, at_lip]
   for span in path.chunks(ticks_per_checkpoint) {
     invariant if _rest.remaining().last() is some(final) {
       identical(final.last(), some(flown.now))
@@ -60,19 +75,28 @@ pub fn Story.of_jump(flown: Jump) -> Story {
       checkpoints.last() is some(last) and is_taken_at(last, flown.now, flown.conditions)
     }
 
-    checkpoints.push(checkpoint(span[span.size - 1], flown.conditions, cause_of(span, flown)))
+    cause = Cause.pose(flying_in(span, flown))
+    checkpoints.push(checkpoint(stand_in, span[span.size - 1], flown.conditions, cause))
   }
 
   Story { swings: swings_of(checkpoints), checkpoints }
 }
 
-fn checkpoint(motion: Motion, conditions: Conditions, cause: Cause) -> Checkpoint {
+// Nobody can spring from as far as the end of the spring's reach.
+fn stand_in_for(sprang_at: F64?) -> Pilot {
+  Pilot {
+    ..trial_pilot,
+    springs_at: sprang_at.map(x => x - spring_leeway) else flight.spring_reach,
+  }
+}
+
+fn checkpoint(stand_in: Pilot, motion: Motion, conditions: Conditions, cause: Cause) -> Checkpoint {
   claim is_taken_at(result, motion, conditions)
 
   Checkpoint {
     meters: conditions.hill.meters_at(motion.position.x),
     height: max(0.0, motion.height(conditions.hill)),
-    forecast: forecast(motion, conditions),
+    forecast: forecast(stand_in, motion, conditions),
     cause,
   }
 }
@@ -83,13 +107,12 @@ spec fn is_taken_at(point: Checkpoint, motion: Motion, conditions: Conditions) -
     and if motion.has_landed(conditions.hill) { identical(point.forecast, point.meters) }
 }
 
-fn forecast(from: Motion, conditions: Conditions) -> F64 {
-  conditions.hill.meters_at(pilot.touchdown(trial_pilot, from, conditions).position.x)
+fn forecast(flier: Pilot, from: Motion, conditions: Conditions) -> F64 {
+  conditions.hill.meters_at(pilot.touchdown(flier, from, conditions).position.x)
 }
 
-fn cause_of(span: [Motion], flown: Jump) -> Cause {
+fn flying_in(span: [Motion], flown: Jump) -> Flying {
   x = span[0].position.x
-  if x < flight.spring_reach { return :takeoff }
   if flown.is_landing(span[span.size - 1]) { return :landing }
   if span.any(motion => motion.is_torn()) { return :torn }
   if flown.conditions.wind.pockets.any(pocket => pocket.rise_at(x) > pocket_rise) { return :pocket }
@@ -157,7 +180,13 @@ pub fn Story.middle_of(self, swing: Swing) -> Checkpoint {
 pub fn Swing.is_gain(self) -> Bool { @half_meters > 0 }
 
 pub fn Swing.label(self) -> Text {
-  if @is_gain() { @cause.gain } else { @cause.loss }
+  match @cause {
+    :spring(:perfect) => "Timing of the spring"
+    :spring(:early) => "Sprang early"
+    :spring(:late) => "Sprang late"
+    :spring(:missed) => "No spring"
+    :pose(flying) => if @is_gain() { flying.gain } else { flying.loss }
+  }
 }
 
 // A gain or a loss in meters, such as "+1.5" or "−12.0".

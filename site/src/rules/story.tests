@@ -30,8 +30,7 @@ test "a jump that's flown just as the trial was has no gains or losses" {
 }
 
 test "each kind of flying is given its own name" {
-  expect labels(story_with(Pilot { margin: 7.0, springs_at: 99.0 }, -99.0, 10.0))
-    == ["Weak takeoff"]
+  expect labels(story_with(Pilot { margin: 7.0, springs_at: 99.0 }, -99.0, 10.0)) == ["No spring"]
   expect labels(story_with(Pilot { margin: 1.0 }, 15.0, 40.0)) == ["Flew near the edge"]
   expect labels(story_with(Pilot { margin: 15.0 }, 15.0, 40.0)) == ["Flew too flat"]
   expect labels(story_with(Pilot { margin: 1.0 }, 55.0, 66.0)) == ["Rode the rising air"]
@@ -118,6 +117,11 @@ test "the spring is never blamed for the pose" (venue: Venue, hand: Hand, drifte
     lines = lines_of(flown)
     expect lines == spring_lines(flown) + lines.filter(line => pose_names.has(line.0))
   }
+}
+
+test "Tuuli's late spring on hill 7 costs no more for a pose that puts her a hair ahead" {
+  flown = Round(Hill.numbered(7), 0, 14).jumps[Int(Jumper.tuuli)]
+  expect lines_of(flown)[..1] == spring_lines(flown)
 }
 
 test "a loss is marked where the mistake was made" {

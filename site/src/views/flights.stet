@@ -86,9 +86,11 @@ view Account(flown: Trace) {
       for swing in flown.story.swings key swing.from {
         <li>
           <span>{swing.label()}</span>
-          <small class="muted">
-            "{points[swing.from].meters.to_fixed(0)}–{points[swing.to].meters.to_fixed(0)} m"
-          </small>
+          if swing.cause is :pose(_) {
+            <small class="muted">
+              "{points[swing.from].meters.to_fixed(0)}–{points[swing.to].meters.to_fixed(0)} m"
+            </small>
+          }
           <b class={if swing.is_gain() { "gain" } else { "loss" }}>
             "{change_label(swing.half_meters)} m"
           </b>

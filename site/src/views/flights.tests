@@ -22,12 +22,16 @@ test "the chart draws the chosen flight to its landing, and marks and lists its 
   wait(400ms)
   expect tab.texts(css(".account li")) == [
     "The jury's trial jump 128.5 m",
-    "Weak takeoff 0–8 m −8.0 m",
+    "No spring −8.5 m",
+    "Flew near the edge 0–8 m +0.5 m",
     "The air tore away 10–73 m −38.0 m",
     "Came down early 73–82 m −0.5 m",
     "This flight 82.0 m",
   ]
   expect colors_at(tab, 82.0, 132.0)[0] == Jumper.you.color
+
+  // The missing spring is marked at the lip.
+  expect colors_at(tab, 0.0, 132.0).has(red)
 
   // Half of the 38 meters are gone by 30.
   expect colors_at(tab, 30.0, 132.0).has(red)

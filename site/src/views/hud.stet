@@ -2,7 +2,7 @@
 import ../game
 import ../picture/ribbons
 import ../rules/distance { Distance }
-import ../rules/flight { Motion }
+import ../rules/flight { Motion, Spring }
 import ../rules/jump { telemark_pitch }
 import ../rules/wing { Wing, edge_width }
 
@@ -37,14 +37,16 @@ fn cue(now: Motion) -> Str {
     return if now.body.pitch >= telemark_pitch { "Hold it there" } else { "← Stand up to land" }
   }
 
-  if now.sprang_at is some(offset) and now.position.x < 8.0 { return spring_verdict(offset) }
+  if now.position.x < 8.0 and spring_verdict(now.spring()) is some(verdict) { return verdict }
   if now.is_on_inrun() { return "Click, tap or press Space at the lip" }
   advice(now.body.airflow(), now.skis.airflow())
 }
 
-fn spring_verdict(offset: F64) -> Literal {
-  if offset.abs() <= 1.0 { return "A perfect spring!" }
-  if offset < 0.0 { "You sprang early" } else { "You sprang late" }
+table spring_verdict(spring: Spring) -> Literal? {
+  :perfect => "A perfect spring!"
+  :early   => "You sprang early"
+  :late    => "You sprang late"
+  :missed  => none
 }
 
 table advice(body: wing.Airflow, skis: wing.Airflow) -> Literal {
