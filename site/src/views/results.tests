@@ -1,3 +1,5 @@
+import test_tabs { BrowserTab, becomes_true, css, wait }
+import ../helpers { open_game, text_of, wait_for_marks }
 import ../rules/hill { Hill }
 import ../rules/jumpers { rival_pilots }
 import ../rules/pilot { Pilot }
@@ -25,4 +27,34 @@ test "the headline says when a place is shared" {
 test "a shared lead is a shared win only after the last round" {
   expect headlines(index => rival_pilots(Hill.numbered(1), index)[0])
     == ["You're joint 2nd after round 1", "You're joint 1st after round 2", "You share the win!"]
+}
+
+// Goes from a briefing to that round's results.
+fn play_by_keyboard(tab: BrowserTab) {
+  tab.press("enter")
+  wait_for_marks(tab)
+  tab.press("enter")
+}
+
+fn shows_end_of_account(tab: BrowserTab) -> Bool {
+  account = tab.bounding_box(css(".account"))
+  0.0 < account.y + account.height <= 600.0
+}
+
+test "End scrolls the final results, and an extra Enter or Space leaves them up" with test_tabs {
+  set_time_limit(3m)
+  tab = open_game()
+  for _ in 0..2 {
+    play_by_keyboard(tab)
+    tab.press("enter")
+  }
+
+  play_by_keyboard(tab)
+  tab.press("enter")
+  expect text_of(tab, "h1") == "You finish 6th" and not shows_end_of_account(tab)
+  tab.press("end")
+  expect becomes_true(5s, () => shows_end_of_account(tab))
+  tab.press("space")
+  wait(1s)
+  expect text_of(tab, "h1") == "You finish 6th"
 }
