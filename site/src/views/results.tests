@@ -58,3 +58,36 @@ test "End scrolls the final results, and an extra Enter or Space leaves them up"
   wait(1s)
   expect text_of(tab, "h1") == "You finish 6th"
 }
+
+// Each key that scrolls down moves the screen's heading up, and its opposite brings it back.
+fn expect_keys_to_scroll(tab: BrowserTab) {
+  tab.press("home")
+  wait(400ms)
+  top = tab.bounding_box(css("h1")).y
+  for (down, up) in [("end", "home"), ("pagedown", "pageup"), ("down", "up")] {
+    tab.press(down)
+    expect becomes_true(5s, () => tab.bounding_box(css("h1")).y < top - 20.0)
+    tab.press(up)
+    expect becomes_true(5s, () => tab.bounding_box(css("h1")).y == top)
+  }
+}
+
+test "the keys scroll every briefing and every round's results as they open" with test_tabs {
+  set_time_limit(3m)
+  tab = open_game()
+  tab.resize(800, 400)
+  for _ in 0..3 {
+    expect_keys_to_scroll(tab)
+    play_by_keyboard(tab)
+    expect_keys_to_scroll(tab)
+    tab.press("enter")
+  }
+
+  // A new contest takes more than one press.
+  tab.press("space")
+  expect text_of(tab, "h1") == "You finish 6th"
+  tab.press("tab")
+  expect tab.is_focused("Play again")
+  tab.press("enter")
+  expect_keys_to_scroll(tab)
+}
