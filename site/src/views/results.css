@@ -14,4 +14,4 @@
 }
 
 header { grid-area: header; display: flex; flex-wrap: wrap; align-items: center; justify-content: space-between; gap: 0.75rem }
-h1 { font-size: clamp(1.6rem, 4vw, 2.2rem); font-style: italic; font-weight: 500 }
+h1 { font-size: clamp(1.6rem, 4vw, 2.2rem); font-style: italic; font-weight: 500; outline: none }

@@ -9,7 +9,9 @@ pub view Results() {
     <section class="results panel">
       <header>
         <hgroup>
-          <h1>{headline(game.competition)}</h1>
+          // The keys scroll from wherever the focus is. At the end it's kept off the buttons, so
+          // that one press too many can't start a new contest.
+          <h1 tabindex="-1" autofocus={game.competition.is_over()}>{headline(game.competition)}</h1>
           <p class="muted">"{game.competition.hill.name}, K {game.competition.hill.k_point} m"</p>
         </hgroup>
         <div class="actions">
