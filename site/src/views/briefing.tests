@@ -77,3 +77,27 @@ test "two tabs that jump at once, on different hills, both keep their bests" {
   expect text_of(first, "hgroup p") == "K 130 m · your best 82.0 m"
   expect text_of(second, "hgroup p") == "K 100 m · your best {on_second} m"
 }
+
+test "one damaged best is passed over, and the others are kept through a later save" {
+  set_time_limit(2m)
+  tab = open_game()
+  tab.store(:local, "records", `{"half_meters_by_hill":[[1,248],[7,300],[9,-20]]}`)
+  tab.visit("/?hill=9")
+  expect not text_of(tab, "hgroup p").contains("your best")
+  tab.visit("/?hill=1")
+  expect text_of(tab, "hgroup p") == "K 130 m · your best 124.0 m"
+  tab.click("Jump")
+  wait_for_marks(tab)
+  expect text_of(tab, ".marks h2").starts_with("82.0 m")
+  expect not tab.is_visible("Your best on this hill")
+
+  tab.visit("/?hill=2")
+  tab.click("Jump")
+  wait_for_marks(tab)
+  expect tab.is_visible("Your best on this hill")
+  on_hill_2 = text_of(tab, ".marks dl > :first-child dd")
+  for (number, best) in [(1, "124.0"), (7, "150.0"), (2, on_hill_2)] {
+    tab.visit("/?hill={number}")
+    expect text_of(tab, "hgroup p").ends_with(" · your best {best} m")
+  }
+}
