@@ -8,7 +8,9 @@ import ./rules/scoring { Outcome }
 data Records { half_meters_by_hill: Map<Int, HalfMeters> = Map() }
 Records is Json
 
-live saved = storage.slot("records", Records {})
+live saved = storage.slot("records", Records {}, from_text: read_records)
+
+fn read_records(text: Str) -> Records? { json.try_decode<Records>(text) }
 
 pub fn best_on(number: HillNumber) -> Distance? {
   Distance { half_meters: try @saved.value.half_meters_by_hill.get(number) }
