@@ -10,7 +10,24 @@ Records is Json
 
 live saved = storage.slot("records", Records {}, from_text: read_records)
 
-fn read_records(text: Str) -> Records? { json.try_decode<Records>(text) }
+// Records as they're saved, with each best still unread.
+data Unread { half_meters_by_hill: List<json.RawJson> = [] }
+Unread is Json
+
+// Reads each best as though it had been saved alone, so that a damaged one spoils no other.
+fn read_records(text: Str) -> Records? {
+  var kept = Map<Int, HalfMeters>()
+  for entry in (try json.try_decode<Unread>(text)).half_meters_by_hill {
+    alone = json.encode(Unread { half_meters_by_hill: [entry] })
+    sound = json.try_decode<Records>(alone) else continue
+    for number, half_meters in sound.half_meters_by_hill {
+      if HillNumber.of(number) is none { continue }
+      kept[number] = max(half_meters, kept.get(number) else 0)
+    }
+  }
+
+  Records { half_meters_by_hill: kept }
+}
 
 pub fn best_on(number: HillNumber) -> Distance? {
   Distance { half_meters: try @saved.value.half_meters_by_hill.get(number) }
