@@ -32,13 +32,35 @@ pub fn Outcome.style_points(self) -> Tenths {
   claim result == 600 - for_landing - min(3 * @wobbles, 90)
   claim 0 < result <= 600
 
-  full_style - @landing.penalty - min(@wobbles, most_wobbles_counted) * points_per_wobble
+  full_style - @landing.penalty - @wobble_penalty()
 }
+
+fn Outcome.wobble_penalty(self) -> Tenths { min(@wobbles, most_wobbles_counted) * points_per_wobble }
 
 pub fn Outcome.points(self) -> Tenths {
   claim result == 5 * @distance.half_meters + @style_points()
 
   @distance_points() + @style_points()
+}
+
+// One line of a jump's points. A deduction's points are below zero.
+pub data Item { label: Text, points: Tenths }
+
+pub fn Outcome.items(self) -> List<Item> {
+  claim result.sum(item => item.points) == @points()
+
+  // The distance and the 60 for style come first, and each line after them takes something off.
+  claim result.size >= 2
+  claim result[0].points == 5 * @distance.half_meters and result[1].points == 600
+  claim every i in 2..result.size { result[i].points < 0 }
+
+  var items: List<Item> = [
+    Item { label: "Distance", points: @distance_points() },
+    Item { label: "Style", points: full_style },
+  ]
+  if @landing.penalty > 0 { items.push(Item { label: @landing.label, points: -@landing.penalty }) }
+  if @wobbles > 0 { items.push(Item { label: "Torn air", points: -@wobble_penalty() }) }
+  items
 }
 
 pub proof fn flying_further_always_pays(outcome: Outcome, further: Distance) {
@@ -57,7 +79,7 @@ pub fn distance_to_beat(deficit: Tenths) -> Distance? {
   Distance { half_meters: try HalfMeters.of((deficit - full_style) / points_per_half_meter + 1) }
 }
 
-pub fn points_label(points: Tenths) -> Text { (F64(points) / 10.0).to_fixed(1) }
+pub fn points_label(points: Tenths) -> Text { (F64(points) / 10.0).to_fixed(1).replace("-", "−") }
 
 // Gives the place of each total. After two jumpers share first place, the next is third.
 pub fn places(totals: [Tenths]) -> List<Int> {

@@ -13,6 +13,19 @@ test "the judges take off points for the landing and for wobbles" {
   expect jump_of(120.0, wobbles: 500).style_points() == 510
 }
 
+fn listed(outcome: Outcome) -> Text {
+  outcome.items().map(item => "{item.label} {points_label(item.points)}").join(", ")
+}
+
+test "a jump's points are listed by name, without any deduction of nothing" {
+  expect listed(jump_of(128.5)) == "Distance 128.5, Style 60.0"
+  expect listed(jump_of(132.0, landing: :two_footed))
+    == "Distance 132.0, Style 60.0, Two-footed −4.0"
+  expect listed(jump_of(128.0, wobbles: 1)) == "Distance 128.0, Style 60.0, Torn air −0.3"
+  expect listed(jump_of(40.0, landing: :fall, wobbles: 500))
+    == "Distance 40.0, Style 60.0, Fall −15.0, Torn air −9.0"
+}
+
 test "equal totals share a place, and the next place is skipped" {
   expect places([900, 1200, 900, 1200, 899]) == [3, 1, 3, 1, 5]
   expect places([0, 0, 0]) == [1, 1, 1]

@@ -14,6 +14,9 @@ canvas { display: block; width: 100%; height: clamp(26rem, min(100dvh - 17rem, 1
 .account { grid-area: account }
 .account h2 { font-size: 1rem }
 .account ul { margin: 0.4rem 0 0; padding: 0; font-size: 0.875rem }
-.account li { display: flex; align-items: baseline; gap: 0.5rem; margin: 0 }
-.account li:last-child { margin-top: 0.2rem; padding-top: 0.2rem; border-top: 1px solid #ffffff40 }
-.account b { margin-left: auto; font-variant-numeric: tabular-nums }
+.account li, .points div { display: flex; align-items: baseline; gap: 0.5rem; margin: 0 }
+.account li:last-child, .points div:last-child { margin-top: 0.2rem; padding-top: 0.2rem; border-top: 1px solid #ffffff40 }
+.account b, .points dd { margin: 0 0 0 auto; font-variant-numeric: tabular-nums }
+
+.points { display: block; margin: 1rem 0 0; font-size: 0.875rem }
+.points dt { color: inherit; font: inherit }

@@ -8,6 +8,7 @@ import ../rules/distance { Distance }
 import ../rules/flight { Conditions }
 import ../rules/jumpers { Jumper }
 import ../rules/round { Round }
+import ../rules/scoring { Outcome, points_label }
 import ../rules/story { Story, change_label }
 import ../rules/vector { Vector }
 
@@ -22,6 +23,7 @@ pub view Flights(rounds: [Round]) {
   live others = @traces.filter(it => (it.jumper == @jumper) != (it.round_index == @round_index))
 
   flown = @chosen else return
+  outcome = rounds[flown.round_index].outcome_of(flown.jumper) else return
 
   <section class="flights">
     <div class="choices">
@@ -51,7 +53,7 @@ pub view Flights(rounds: [Round]) {
       if rounds.size > 1 { " · dashes are the same jumper's other rounds" }
     </p>
   </section>
-  <Account flown={flown}/>
+  <Account flown={flown} outcome={outcome}/>
 }
 
 view Chart(conditions: Conditions, chosen: Trace, others: [Trace]) {
@@ -74,7 +76,7 @@ view Chart(conditions: Conditions, chosen: Trace, others: [Trace]) {
   ></canvas>
 }
 
-view Account(flown: Trace) {
+view Account(flown: Trace, outcome: Outcome) {
   points = flown.story.checkpoints
 
   <section class="account">
@@ -100,5 +102,18 @@ view Account(flown: Trace) {
         <span>"This flight"</span><b>{Distance.measure(points[points.size - 1].meters).label()}</b>
       </li>
     </ul>
+    <Points outcome={outcome}/>
   </section>
+}
+
+view Points(outcome: Outcome) {
+  <dl class="points">
+    for item in outcome.items() key item.label {
+      <div>
+        <dt>{item.label}</dt>
+        <dd><b class.loss={item.points < 0}>{points_label(item.points)}</b></dd>
+      </div>
+    }
+    <div><dt>"Points"</dt><dd><b>{points_label(outcome.points())}</b></dd></div>
+  </dl>
 }

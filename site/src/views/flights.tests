@@ -1,4 +1,4 @@
-import test_tabs { BrowserTab, css, wait }
+import test_tabs { BrowserTab, css, in_row, wait }
 import ../helpers { fly_well, open_game, play_round, text_of }
 
 with test_tabs
@@ -66,8 +66,27 @@ test "the chart opens on the latest round, and can go back to an earlier one" {
   wait(400ms)
   expect text_of(tab, ".account li:last-child") == "This flight 123.0 m"
   expect colors_at(tab, 123.0, 131.0)[0] == Jumper.you.color
+  expect text_of(tab, ".points div:last-child")
+    == "Points {text_of(tab, "tr:has(.you) td:nth-child(4) small")}"
   tab.click("Round 1")
   wait(400ms)
   expect text_of(tab, ".account li:last-child") == "This flight 82.0 m"
+  expect text_of(tab, ".points div:last-child") == "Points 130.2"
   expect colors_at(tab, 82.0, 132.0)[0] == Jumper.you.color
+}
+
+test "below each account are its points, which add up to those in the standings" {
+  set_time_limit(2m)
+  tab = open_game()
+  play_round(tab)
+  for (name, items, points) in [
+    ("Ingrid", "Distance 132.0 | Style 60.0 | Two-footed −4.0", "188.0"),
+    ("Kenji", "Distance 128.0 | Style 60.0 | Torn air −1.2", "186.8"),
+    ("Oskar", "Distance 128.5 | Style 60.0", "188.5"),
+    ("You", "Distance 82.0 | Style 60.0 | Two-footed −4.0 | Torn air −7.8", "130.2"),
+  ] {
+    tab.click(name)
+    expect text_of(tab, ".points div") == "{items} | Points {points}"
+    expect tab.texts(in_row(name, css("small"))) == [points]
+  }
 }

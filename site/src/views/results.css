@@ -5,6 +5,8 @@
   grid-template: "header header" auto "standings flights" auto "account flights" 1fr / 26rem minmax(0, 1fr);
   gap: 1rem 2rem;
   width: min(84rem, 100%);
+  /* There's room for a long account, so that choosing one doesn't move the panel. */
+  min-height: min(54rem, 100dvh - 2rem);
   margin: auto;
   padding: clamp(0.7rem, 2vw, 1.5rem);
 }
