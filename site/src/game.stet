@@ -35,7 +35,7 @@ pub var resumes_in = 0.0
 var wants_spring = false
 
 pub live conditions = @competition.current().conditions
-pub live distance_to_lead = @competition.distance_to_lead()
+pub live lead_in_reach = @competition.lead_in_reach()
 pub live is_flying = @phase == :jumping and not @shown.has_landed()
 
 // What's on the screen is flown from the round's gate, in its wind.

@@ -12,9 +12,7 @@ test "a contest runs for three rounds, and its totals add up" {
   play_round(tab)
   expect text_of(tab, "h1") == "You're 6th after round 1"
   tab.click("Next round")
-
-  // Ingrid has 379.0 after her second jump. Less the 130.2 carried and 60 for style, that's 188.8.
-  expect text_of(tab, ".facts dd") == "2 of 3 | 12 | 0.4 m/s ahead | 189.0 m"
+  expect text_of(tab, ".facts dd") == "2 of 3 | 12 | 0.4 m/s ahead | Out of reach"
   expect text_of(tab, ".ruling")
     == "The jury's trial jump from gate 13 went 132.5 m, past the K point, so the gate comes down to 12."
   play_round(tab)

@@ -105,6 +105,19 @@ pub fn Contest.distance_to_lead(self) -> Distance? {
   scoring.distance_to_beat(best_rival - carried)
 }
 
+// The distance to lead, unless it's more than a quarter past the K point.
+pub fn Contest.lead_in_reach(self) -> Distance? {
+  claim every distance: Distance {
+    (result == distance)
+      == (@distance_to_lead() == distance and 4 * distance.half_meters <= 5 * 2 * @hill.k_point)
+  }
+
+  needed = try @distance_to_lead()
+  if is_in_reach(needed, @hill) { needed } else { none }
+}
+
+fn is_in_reach(needed: Distance, hill: Hill) -> Bool { 2 * needed.half_meters <= 5 * hill.k_point }
+
 pub data Standing { jumper: Jumper, total: Tenths, place: Int }
 pub Standing is fields.Fields
 

@@ -1,5 +1,5 @@
 import ./flight { Conditions }
-import ./helpers { Hand }
+import ./helpers { Hand, Pose }
 import ./hill { HillNumber }
 import ./pilot { Pilot }
 
@@ -48,6 +48,25 @@ test "the next round waits for the player's jump" {
   var contest = Contest(Hill.numbered(1))
   contest.begin_next_round()
   expect contest.rounds.size == 1
+}
+
+test "a lead is in reach up to a quarter past the K point" {
+  (k_point, furthest) = each((130, 162.5), (125, 156.0), (120, 150.0))
+  hill = Hill { number: 1, name: "Test", k_point }
+  expect is_in_reach(Distance.measure(furthest), hill)
+  expect not is_in_reach(Distance.measure(furthest + 0.5), hill)
+}
+
+test "on hill 1, a jump with the controls untouched leaves the lead out of reach" {
+  var contest = Contest(Hill.numbered(1))
+  expect contest.lead_in_reach()?.label() == "129.0 m"
+  untouched = Hand { poses: [Pose { body: 36, skis: 18, held_for: 1 }], springs_at: 99 }
+  expect contest.record(untouched.fly(contest.current().conditions))
+  contest.begin_next_round()
+
+  // Ingrid has 379.0 after her second jump. Less the 130.2 carried and 60 for style, that's 188.8.
+  expect contest.total_of(:you) == 1302 and contest.distance_to_lead()?.label() == "189.0 m"
+  expect contest.lead_in_reach() is none
 }
 
 type Step = jump(Hand) | next_round

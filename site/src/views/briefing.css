@@ -20,6 +20,11 @@ hgroup p { font-size: 0.875rem }
 label { display: flex; align-items: center; gap: 0.4rem; margin: 0 }
 input { width: 4rem; min-width: 0; text-align: center }
 
+/* "Out of reach" fits on one line, and where there's too little room only the wind wraps. */
+.facts { gap: 0.6rem }
+.facts dd { font-size: 1rem }
+.facts div:is(:first-child, :last-child) { flex: none }
+
 .how { display: grid; gap: 0.4rem; margin: 0; padding-left: 1.4rem; font-size: 0.875rem; color: #ccd4f2 }
 .how li { margin: 0 }
 .how b { color: white }

@@ -26,9 +26,9 @@ pub view Briefing() {
       <div><dt>"Round"</dt><dd>"{game.competition.rounds.size} of {round_count}"</dd></div>
       <div><dt>"Gate"</dt><dd>"{game.conditions.gate}"</dd></div>
       <div><dt>"Wind"</dt><dd>{game.conditions.wind.label()}</dd></div>
-      if game.distance_to_lead is some(needed) {
-        <div><dt>"To lead, if clean"</dt><dd>{needed.label()}</dd></div>
-      }
+      <div>
+        <dt>"To lead, if clean"</dt><dd>{game.lead_in_reach?.label() else "Out of reach"}</dd>
+      </div>
     </dl>
     <p class="ruling muted">{ruling(game.competition.current())}</p>
     <div class="actions">

@@ -61,7 +61,7 @@ fn paint(canvas: HTMLCanvasElement, clock: F64) {
 }
 
 fn paint_rivalry(pen: Pen, camera: Camera) {
-  if game.distance_to_lead is some(needed) {
+  if game.lead_in_reach is some(needed) {
     slope.draw_lead_line(pen, camera, game.conditions.hill, needed.meters())
   }
 

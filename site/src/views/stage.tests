@@ -1,5 +1,5 @@
 import test_tabs { BrowserTab, TestColor, becomes_true, css, wait }
-import ../helpers { fly_well, open_game, point, text_of, wait_for_lip }
+import ../helpers { fly_well, open_game, point, text_of, wait_for_lip, wait_for_marks }
 
 with test_tabs
 
@@ -63,4 +63,31 @@ test "the line to lead, at 129 meters, is drawn a meter short of the K point" {
   green =
     behind.find_where(color => color.r < 60 and color.g > 180) else panic("there's no lead line")
   expect 23 <= green - red <= 29
+}
+
+// Jumps with the controls untouched, and watches the snow under the jumper as they glide out.
+fn glides_over_lead_line(tab: BrowserTab) -> Bool {
+  tab.set_frame_rate(5)
+  tab.click("Jump")
+  wait_for_marks(tab)
+  tab.set_frame_rate(20)
+  var is_seen = false
+  for _ in 0..140 {
+    wait(50ms)
+    below = List.filled_by(12, i => tab.color_at(css(".stage"), 264.0, 276.0 + 5.0 * F64(i)))
+    is_seen = below.any(color => color.r < 60 and color.g > 180)
+    if is_seen { break }
+  }
+
+  is_seen
+}
+
+test "the hill has no line to lead once the lead is out of reach" {
+  set_time_limit(3m)
+  tab = open_game()
+  expect glides_over_lead_line(tab)
+  tab.click("See the standings")
+  tab.click("Next round")
+  expect text_of(tab, ".facts div:last-child") == "To lead, if clean Out of reach"
+  expect not glides_over_lead_line(tab)
 }
