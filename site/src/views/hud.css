@@ -20,7 +20,18 @@
   text-shadow: 0 2px 12px #0b1030;
 }
 
-.cue { padding: 0.4rem 1.1rem; border-radius: 2rem; background: #0b1030cc; font-size: 1.1rem; font-weight: 600; text-align: center }
+/* A cue wraps before it reaches the buttons in the corner, even a touch screen's larger ones. */
+.cue {
+  max-width: calc(100% - 6rem);
+  padding: 0.4rem 1.1rem;
+  border-radius: 1.5rem;
+  background: #0b1030cc;
+  font-size: 1.1rem;
+  font-weight: 600;
+  text-align: center;
+  text-wrap: balance;
+}
+
 .cue:empty { opacity: 0 }
 .cue.urgent { background: #ffe45c; color: #0b1030; font-size: 1.5rem }
 
