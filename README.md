@@ -26,7 +26,7 @@ A practice jump doesn't count, and has a coach's ring to follow. Escape pauses. 
 - Below each flight's account are its points: the distance, the 60 for style, each deduction that isn't nothing, and their sum.
 - Equal totals share a place, and the places that they fill are skipped, as in 1, 1, 3.
 - The briefing gives the distance to lead, and the hill has a line there. If that's more than a quarter past the K point, it's "Out of reach", and there's no line.
-- No cue touches a button, in a window of 320 pixels or wider. The rivals' names keep clear of the jumper and the ribbons.
+- No cue touches a button, in a window of 320 pixels or wider. In the air, a rival's name that would be within reach of the ribbons is moved ahead of them, with a thin line to its light.
 - A flight's account starts with its spring, which is marked at the lip. That's worth the recorded distance that the trial jumper would reach with the same spring, or with none, less the trial's. The trial jumper springs in the same hundredth of a second, so the pose can't change that figure. A spring that's worth nothing has no line.
 - All the rest is the pose's. The chart asks, at each point of a flight, where it would have landed if the trial jumper had taken over there, with this jumper's spring. A gain or a loss is a change in that answer. It runs until its cause changes, or the answer turns back by a meter, and is marked where half of it had been made.
 

@@ -12,6 +12,9 @@ const piece_length = 0.07
 const lead_length = 0.9
 const tail_length = 1.6
 
+// No ribbon, and no part of the jumper, is ever further than this from the boots.
+pub const reach = 3.0
+
 pub table color_of(airflow: Airflow) -> Literal {
   :slack    => "#9aa8d0"
   :clinging => "#63d8ff"

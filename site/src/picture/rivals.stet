@@ -5,13 +5,20 @@ import ../rules/jumpers { Jumper, rival_count }
 import ../rules/round { Round }
 import ../rules/vector { Vector }
 import ./camera { Camera }
+import ./figure
 import ./pen { Pen, disc, line, night, tag }
+import ./ribbons
 
 const trail_ticks = 12
 
+// A name's lozenge fits in so many pixels.
+const name_size = Vector { x: 54.0, y: 17.0 }
+
+data Name { jumper: Jumper, spot: Vector }
+
 // Shows each rival where they were so many ticks after leaving the gate.
-pub fn draw(pen: Pen, camera: Camera, held: Round, ticks: F64) {
-  var tags = List<Vector>()
+pub fn draw(pen: Pen, camera: Camera, held: Round, ticks: F64, is_in_air: Bool) {
+  var names = List<Name>()
   for i, flown in held.jumps[..rival_count] {
     jumper = Jumper.all[i]
     position = position_at(flown, ticks)
@@ -22,24 +29,47 @@ pub fn draw(pen: Pen, camera: Camera, held: Round, ticks: F64) {
     pen.global_alpha = presence
     trail =
       List.filled_by(trail_ticks, back => camera.project(position_at(flown, ticks - F64(back))))
+    spot = name_spot(camera, trail[0], names.map(name => name.spot), is_in_air)
+    line(pen, [trail[0], spot], "{jumper.color}60", 1.0)
     line(pen, trail, "{jumper.color}80", 3.0)
     disc(pen, trail[0], 7.0, night)
     disc(pen, trail[0], 5.0, jumper.color)
-    tags.push(draw_tag(pen, jumper, trail[0], tags))
+    names.push(Name { jumper, spot })
   }
 
+  // A name hides no ribbon, so it needn't fade with its light.
   pen.global_alpha = 1
+  for name in names {
+    tag(pen, name.jumper.label, name.spot, name.jumper.color, size: 11.0)
+  }
 }
 
-// Writes a name below a rival, and below any other name that's in the way. Returns where it went.
-fn draw_tag(pen: Pen, jumper: Jumper, rival: Vector, taken: [Vector]) -> Vector {
-  var at = rival + Vector { y: 20.0 }
-  while taken.any(other => (other.x - at.x).abs() < 54.0 and (other.y - at.y).abs() < 17.0) {
-    at.y += 1.0
+// A name goes below its rival's light, and below any other name that's in the way. It only makes
+// way for a player in the air, since after that the marks may cover the space ahead.
+fn name_spot(camera: Camera, light: Vector, taken: [Vector], is_in_air: Bool) -> Vector {
+  var below = light + Vector { y: 20.0 }
+  loop {
+    spot = if is_in_air { clear_of_player(camera, below) } else { below }
+    is_free = taken.all(
+      other => (other.x - spot.x).abs() >= name_size.x or (other.y - spot.y).abs() >= name_size.y
+    )
+    if is_free { return spot }
+    below.y += 1.0
   }
+}
 
-  tag(pen, jumper.label, at, jumper.color, size: 11.0)
-  at
+// Moves a name that's within the ribbons' reach out ahead of them, where even a phone has room.
+fn clear_of_player(camera: Camera, spot: Vector) -> Vector {
+  lens = figure.close_up(camera, camera.focus)
+  radius = ribbons.reach * lens.scale
+  rise = max(0.0, (spot.y - lens.anchor.y).abs() - name_size.y / 2.0)
+  if rise >= radius { return spot }
+  room = (radius * radius - rise * rise).sqrt() + name_size.x / 2.0
+  if (spot.x - lens.anchor.x).abs() >= room {
+    spot
+  } else {
+    Vector { ..spot, x: lens.anchor.x + room }
+  }
 }
 
 // A rival who has landed stays on the spot, to mark it.

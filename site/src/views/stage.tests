@@ -91,3 +91,19 @@ test "the hill has no line to lead once the lead is out of reach" {
   expect text_of(tab, ".facts div:last-child") == "To lead, if clean Out of reach"
   expect not glides_over_lead_line(tab)
 }
+
+// How many pixels of a column, level with the jumper, have the dark color behind a name.
+fn name_pixels(tab: BrowserTab, x: F64) -> Int {
+  colors = List.filled_by(200, i => tab.color_at(css(".stage"), x, 170.0 + F64(i)))
+  colors.count(color => (color.r, color.g, color.b) == (11, 16, 48))
+}
+
+test "the names of rivals who are close by are drawn ahead of the ribbons" {
+  set_time_limit(2m)
+  tab = open_game()
+  tab.click("Jump")
+  wait_for_lip(tab)
+  wait(8s)
+  expect name_pixels(tab, 280.0) == 0
+  expect name_pixels(tab, 462.0) >= 30
+}
