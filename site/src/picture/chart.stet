@@ -109,7 +109,10 @@ fn draw_labeled_marks(pen: Pen, layout: Layout, flown: Trace) {
   for swing in flown.story.swings.sorted_by(it => -it.half_meters.abs()) {
     at = mark_at(layout, flown, swing)
     draw_mark(pen, at, swing, 8.0)
-    spots = [-22.0, 22.0, -40.0, 40.0].map(y => at + Vector { y })
+
+    // A label at the lip keeps off the axis's numbers.
+    x = max(at.x, layout.meters.start + 14.0)
+    spots = [-22.0, 22.0, -40.0, 40.0].map(offset => Vector { x, y: at.y + offset })
     spot = spots.first_where(it => has_room(it, taken)) else continue
     taken.push(spot)
     tag(pen, change_label(swing.half_meters), spot, color_of(swing))
