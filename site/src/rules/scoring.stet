@@ -35,7 +35,9 @@ pub fn Outcome.style_points(self) -> Tenths {
   full_style - @landing.penalty - @wobble_penalty()
 }
 
-fn Outcome.wobble_penalty(self) -> Tenths { min(@wobbles, most_wobbles_counted) * points_per_wobble }
+fn Outcome.wobble_penalty(self) -> Tenths {
+  min(@wobbles, most_wobbles_counted) * points_per_wobble
+}
 
 pub fn Outcome.points(self) -> Tenths {
   claim result == 5 * @distance.half_meters + @style_points()
@@ -58,8 +60,14 @@ pub fn Outcome.items(self) -> List<Item> {
     Item { label: "Distance", points: @distance_points() },
     Item { label: "Style", points: full_style },
   ]
-  if @landing.penalty > 0 { items.push(Item { label: @landing.label, points: -@landing.penalty }) }
-  if @wobbles > 0 { items.push(Item { label: "Torn air", points: -@wobble_penalty() }) }
+  if @landing.penalty > 0 {
+    items.push(Item { label: @landing.label, points: -@landing.penalty })
+  }
+
+  if @wobbles > 0 {
+    items.push(Item { label: "Torn air", points: -@wobble_penalty() })
+  }
+
   items
 }
 

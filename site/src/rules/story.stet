@@ -56,6 +56,19 @@ pub fn Story.of_jump(flown: Jump) -> Story {
     trial.half_meters + result.swings.sum(swing => swing.half_meters) == marks.distance.half_meters
   }
 
+  // The spring's line is what the stand-in gains on the trial, so no pose has a part in it. It
+  // comes first, at the lip, unless it's worth nothing, and every other line is the pose's.
+  spec sprung = stand_in_for(flown.now.sprang_at).fly(flown.conditions)
+  spec worth = (sprung.outcome?.distance.half_meters else 0) - trial.half_meters
+  claim if worth != 0 {
+    result.swings.first() is some(first)
+      and first.half_meters == worth
+      and first.cause == :spring(flown.now.spring())
+      and identical(result.checkpoints[first.to].meters, 0.0)
+  }
+
+  claim every i, swing in result.swings { (swing.cause is :spring(_)) == (i == 0 and worth != 0) }
+
   path = flown.past.filter(motion => not motion.is_on_inrun()) + [flown.now]
   stand_in = stand_in_for(flown.now.sprang_at)
   gate = flight.at_gate(flown.conditions)
@@ -74,6 +87,11 @@ pub fn Story.of_jump(flown: Jump) -> Story {
     } else {
       checkpoints.last() is some(last) and is_taken_at(last, flown.now, flown.conditions)
     }
+
+    invariant checkpoints.size >= 2
+      and identical(checkpoints[0], as_trial)
+      and identical(checkpoints[1], at_lip)
+    invariant every i in 2..checkpoints.size { checkpoints[i].cause is :pose(_) }
 
     cause = Cause.pose(flying_in(span, flown))
     checkpoints.push(checkpoint(stand_in, span[span.size - 1], flown.conditions, cause))
@@ -129,11 +147,24 @@ fn swings_of(checkpoints: [Checkpoint]) -> List<Swing> {
     == checkpoints[checkpoints.size - 1].worth() - checkpoints[0].worth()
   claim every swing in result { is_true_to(swing, checkpoints) }
 
+  // Only the first swing can start at the first checkpoint. It does if the first step is worth
+  // something, and has a cause of its own.
+  spec opens_alone = checkpoints.size > 2
+    and checkpoints[1].cause != checkpoints[2].cause
+    and checkpoints[1].worth() != checkpoints[0].worth()
+  claim every i in 1..result.size { result[i].from > 0 }
+  claim if opens_alone { result.size > 0 and result[0].from == 0 }
+
   var swings = List<Swing>(), from: Size = 0
   while from + 1 < checkpoints.size {
     invariant from < checkpoints.size
     invariant swings.sum(swing => swing.half_meters)
       == checkpoints[from].worth() - checkpoints[0].worth()
+    invariant if from == 0 {
+      swings.is_empty()
+    } else if opens_alone {
+      swings.size > 0 and swings[0].from == 0
+    }
 
     to = end_of_swing(checkpoints, from)
     cause = checkpoints[to].cause
@@ -150,6 +181,7 @@ fn swings_of(checkpoints: [Checkpoint]) -> List<Swing> {
 fn end_of_swing(points: [Checkpoint], from: Size) -> Size {
   require from + 1 < points.size
   claim from < result < points.size
+  claim every at in from + 1..result + 1 { points[at].cause == points[from + 1].cause }
 
   var best = from, worst = from
   for at in from + 1..points.size {
@@ -165,6 +197,8 @@ fn end_of_swing(points: [Checkpoint], from: Size) -> Size {
 
 spec fn is_true_to(swing: Swing, checkpoints: [Checkpoint]) -> Bool {
   swing.from < swing.to < checkpoints.size
+    and swing.cause == checkpoints[swing.from + 1].cause
+    and swing.cause == checkpoints[swing.to].cause
     and swing.half_meters != 0
     and swing.half_meters == checkpoints[swing.to].worth() - checkpoints[swing.from].worth()
 }
