@@ -157,7 +157,6 @@ fn swings_of(checkpoints: [Checkpoint]) -> List<Swing> {
 
   var swings = List<Swing>(), from: Size = 0
   while from + 1 < checkpoints.size {
-    invariant from < checkpoints.size
     invariant swings.sum(swing => swing.half_meters)
       == checkpoints[from].worth() - checkpoints[0].worth()
     invariant if from == 0 {
