@@ -59,3 +59,9 @@ test "rising air tears the flow from a pose that held in still air" {
   expect gliding.next(still_air, pose).skis.airflow() == :edge
   expect gliding.next(Conditions { ..still_air, wind }, pose).skis.airflow() == :torn
 }
+
+test "a spring is perfect up to a meter either side of the lip" {
+  offsets: List<F64?> = [-1.01, -1.0, 1.0, 1.01, none]
+  springs = offsets.map(sprang_at => Motion { ..at_gate(still_air), sprang_at }.spring())
+  expect springs == [:early, :perfect, :perfect, :late, :missed]
+}
