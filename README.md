@@ -43,16 +43,19 @@ These are claims in site/src/rules/, apart from those on best jumps, which are i
 - Every jump that a round holds, and its trial, has that round's gate and wind, and each tick of a jump is flown in the conditions that it began in. The hill and the round alone decide the wind.
 - A jump starts at the gate, gets its outcome at its first tick on the snow, and never changes after that. It ends on the surface, and never under it. Its distance is the one measured there, which up to a kilometer is recorded as its whole half meters, rounded down. Finding where a flight meets the snow, and measuring along it, are only tested.
 - A jump's points follow from its distance, its landing and its wobbles, by the figures above. With the same style, a longer jump earns more. What counts as a wobble, a two-footed landing or a fall is only tested.
+- The lines of a jump's points add up to its points. The first two are the distance and the 60, and each of the others takes something off. Their names, how the deductions are split, and that the page shows the right jump's are only tested.
 
 **The contest**
 - It takes the player's jump just when that's finished, has the round's conditions, and is their first in the round. The points go to the player's total alone, and a refused jump changes nothing.
 - It moves on to another round just when the player has jumped and there's one left. Neither that nor a jump changes an earlier round. It's over just when all three rounds are.
 - A total counts each of the jumper's own jumps once.
 - The standings list each jumper once, best first. Two jumpers share a place just when their totals are equal, and a place is one more than the number of higher totals.
-- The distance to lead is the shortest that, with full marks for style, would put the player ahead of every rival.
+- The distance to lead is the shortest that, with full marks for style, would put the player ahead of every rival. It's in reach just when it's no more than a quarter past the K point. That the briefing and the hill go by this is only tested.
 
 **The chart**
-- However a jump is flown, its account opens at the trial's distance and closes at the recorded one, and its gains and losses add up to the difference. Where each is marked, the cause that's named, and whose flight the chart shows it under are only tested.
+- However a jump is flown, its account opens at the trial's distance and closes at the recorded one, and its gains and losses add up to the difference, the spring's included.
+- The spring has one line, which is the first and ends at the lip, unless it's worth nothing. Its worth is what a stand-in gains on the trial, and the stand-in is told nothing of the flight but where it sprang.
+- Only tested: that the stand-in is the trial jumper and springs in the same instant, that the pose's lines hold nothing of the spring, where each line is marked, what it's called, and whose flight the chart shows it under.
 
 **Best jumps**
 - A jump becomes a hill's best just when it's no fall, and is longer than the best so far. It changes no other hill's, so no jump loses or shortens a best. Saving the bests in the browser, and reading them back, are only tested.
@@ -61,15 +64,16 @@ These are claims in site/src/rules/, apart from those on best jumps, which are i
 ## What's checked as it runs
 
 - The page panics if the contest refuses the player's jump, so one can't be dropped in silence.
-- A hill number from the address or the field, and a saved best, have their ranges checked as they're read.
+- A hill number from the address or the field, and each saved best's hill and distance, have their ranges checked as they're read.
 - Indexes and sums that the compiler can't prove safe keep their guards. Nothing claims that the page never panics.
 
 ## What's only tested
 
 - The flying itself: that flights come down, that nearer the limit is further, and what the gate, the wind and the spring do. It's a game's model, and not real aerodynamics.
 - The hills and their pockets, and that each rival's jump is flown in their own way.
-- The parts that are named above. Generated wild flights are measured with a second tape, scored by a second scorekeeper, and laid out on the chart.
-- What the page shows and does. Page tests play with a mouse, a finger and the keys. They read back the briefing, the marks and the standings, and sample the pixels of the hill and the chart. One plays a whole contest to a shared place and a shared win.
+- The parts that are named above. Generated wild flights are measured with a second tape, scored by a second scorekeeper, have their springs repeated by a second trial jumper, and are laid out on the chart.
+- What the page shows and does. Page tests play with a mouse, a finger and the keys. They read back the briefing, the marks, the accounts and the standings, scroll by key, measure the cues against the buttons, and sample the pixels of the hill and the chart. One plays a whole contest to a shared place and a shared win.
+- That the ribbons stay within their reach, and the rivals' names outside it.
 - That the jump on the screen has the round's gate and wind, and that the marks shown are those that the round holds. These are the two `tested claim`s in game.stet, which every page test checks as it goes.
 
 The tests run the sound and check how its pitch changes, but nobody has listened to it. The rivals' strength was set against scripted flights, and not against people.
