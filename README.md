@@ -15,7 +15,7 @@ It's a web page written in Stet, whose pages are experimental. It has been tried
 3. **Read the ribbons.** Blue is safe, gold and shivering is the most lift, and red has torn away. A green pocket of rising air carries you, but meets you more steeply, so ease off as you enter it.
 4. **Land.** Sweep left to stand up just before the snow.
 
-A practice jump doesn't count, and has a coach's ring to follow. Escape pauses. The keys scroll the results as soon as they open, and after the last round neither Enter nor Space starts a new contest until you Tab to a button. A hill's number decides its size, its pockets, its weather and the rivals' form, so a link such as `?hill=7` gives a friend the same contest. The browser keeps your longest jump on each hill, not counting falls or practice. A saved best that's damaged or out of range is passed over alone. A reload starts the contest again.
+A practice jump doesn't count, and has a coach's ring to follow. Escape pauses. The keys scroll the results as soon as they open, and after the last round neither Enter nor Space starts a new contest until you Tab to a button. A hill's number decides its size, its pockets, its weather and the rivals' form, so a link such as `?hill=7` gives a friend the same contest. The browser keeps your longest jump on each hill, not counting falls or practice. A saved best that's damaged or out of range is passed over alone. A reload starts a single contest again.
 
 ## The rules
 
@@ -29,6 +29,26 @@ A practice jump doesn't count, and has a coach's ring to follow. Escape pauses. 
 - No cue touches a button, in a window of 320 pixels or wider. In the air, a rival's name that would be within reach of the ribbons is moved ahead of them, with a thin line to its light.
 - A flight's account starts with its spring, which is marked at the lip. That's worth the recorded distance that the trial jumper would reach with the same spring, or with none, less the trial's. The trial jumper springs in the same hundredth of a second, so the pose can't change that figure. A spring that's worth nothing has no line.
 - All the rest is the pose's. The chart asks, at each point of a flight, where it would have landed if the trial jumper had taken over there, with this jumper's spring. A gain or a loss is a change in that answer. It runs until its cause changes, or the answer turns back by a meter, and is marked where half of it had been made.
+
+## The tour
+
+Tour N is hill N and the next three, with hill 1 following 9999. A single contest's first briefing offers "Start a tour" from its hill, or "Continue the tour" if one is unfinished. `?tour=7` opens tour 7, and a bad number is ignored.
+
+- Each hill is the same contest as on that hill alone, with the same practice and bests.
+- A finished hill gives 100, 80, 60, 50, 45 and 40 tour points by place, and everyone who shares a place gets that place's points. Equal tour totals share a place, whatever the jumps scored.
+- The tour's table follows each hill's results, and choosing a finished hill there shows its results again. After the fourth it comes with the podium, where neither Enter nor Space starts anything until you Tab to a button.
+- Before the last jump, the briefing gives the shortest jump that, with full marks for style, leaves you first in the tour, alone or level. The hill has a line there. It's "Any jump" if 0.0 m would do, and "Out of reach" if nothing up to a quarter past the K point would, and neither has a line.
+- A tour is finished, and counted, as its last jump lands. A shared win is a win. Flying the same four hills again is another tour.
+- Between jumps you can leave for single contests, which start on the hill that you were on and never change the tour. Or you can give the tour up, which asks first, and then it counts as neither finished nor won.
+- A link to another tour asks the same, even if yours is paused in a jump. A finished tour is replaced without asking, but its own link shows its end again, as a reload does. To fly it again, start a tour from its first hill.
+
+**Putting it down**
+- The browser keeps one tour. You get one jump a round in it, and a landed jump stands, even if you never saw its marks.
+- If you reload or close the page during a tour's jump, it comes back paused at that spot, with your pose and spring. A practice is dropped.
+- A jump is saved as it starts, pauses, resumes and lands, as the page is hidden or closed, and every half second in between. **If the tab crashes, you can lose half a second of a jump. If the whole browser is killed, or the power fails, you can lose about the last minute,** landed jumps included, since a browser takes that long to put its saves on disk.
+- A tab falls behind when another one flies the tour or moves it on. It says so, and counts nothing until you have it catch up.
+- A saved tour that's damaged is set aside with a notice. Your bests and your count of tours are saved apart from it.
+- If the browser won't save, the page says so, and the tour goes on in that tab, which tries again at each step. Other tabs can't know of those jumps, and if one of them saves the tour meanwhile, its version stands.
 
 ## What's proved
 
