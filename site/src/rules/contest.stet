@@ -118,6 +118,13 @@ pub fn Contest.lead_in_reach(self) -> Distance? {
 
 fn is_in_reach(needed: Distance, hill: Hill) -> Bool { 2 * needed.half_meters <= 5 * hill.k_point }
 
+pub fn Contest.place_of(self, jumper: Jumper) -> Int {
+  claim result == 1 + Jumper.all.count(other => @total_of(other) > @total_of(jumper))
+  claim 1 <= result <= 6
+
+  scoring.places(Jumper.all.map(other => @total_of(other)))[Int(jumper)]
+}
+
 pub data Standing { jumper: Jumper, total: Tenths, place: Int }
 pub Standing is fields.Fields
 

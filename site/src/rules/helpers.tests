@@ -1,4 +1,5 @@
 // A player's flights, for the tests to generate.
+import ../aim
 import ./flight { Conditions, Control }
 import ./hill { Gate, Hill, HillNumber }
 import ./jump { Jump }
@@ -41,4 +42,11 @@ pub data Drifter { margin: Degrees, sway: Degrees, phase: u8 }
 
 pub fn Drifter.fly(self, conditions: Conditions) -> Jump {
   Pilot { margin: F64(@margin), sway: F64(@sway), phase: F64(@phase) }.fly(conditions)
+}
+
+// Never springs, and never moves the controls.
+pub fn fly_untouched(conditions: Conditions) -> Jump {
+  var flown = Jump(conditions)
+  while flown.outcome is none { flown.advance(aim.takeoff.pose()) }
+  flown
 }

@@ -1,0 +1,168 @@
+// A tour: contests on four hills in a row, which give tour points by place.
+import fields
+import ./contest { Contest }
+import ./hill { Hill, HillNumber, last_hill_number }
+import ./jump { Jump }
+import ./jumpers { Jumper }
+import ./scoring
+
+pub const hill_count = 4
+
+// The hill that's so many steps on from `first`.
+pub fn hill_after(first: HillNumber, steps: Size) -> HillNumber {
+  claim if first + steps <= 9999 { result == first + steps }
+  claim if first + steps > 9999 and steps <= 9999 { result == first + steps - 9999 }
+
+  (first - 1 + steps) % last_hill_number + 1
+}
+
+// There are six jumpers, so there's no place after sixth.
+table points_for(place: Int) -> Int {
+  1    => 100
+  2    => 80
+  3    => 60
+  4    => 50
+  5    => 45
+  else => 40
+}
+
+// A tour has its first hill's number. The last of `contests` is the one that's being flown, or has
+// just been.
+pub type Tour { pub readonly number: HillNumber, pub readonly contests: List<Contest> }
+  claim 1 <= @contests.size <= hill_count
+  claim every i, held in @contests { held.hill == Hill.numbered(hill_after(@number, i)) }
+  // No hill is left unfinished.
+  claim every i in 1..@contests.size { @contests[i - 1].is_over() }
+
+pub fn Tour.new(number: HillNumber) -> Tour {
+  claim result.number == number and result.contests.size == 1
+  claim result.contests[0].rounds.size == 1 and not result.contests[0].rounds[0].is_over()
+
+  Tour { number, contests: [Contest(Hill.numbered(number))] }
+}
+
+pub fn Tour.hills(self) -> List<Hill> {
+  List.filled_by(hill_count, i => Hill.numbered(hill_after(@number, i)))
+}
+
+// The tour that starts on the hill after this one's last.
+pub fn Tour.next_number(self) -> HillNumber { hill_after(@number, hill_count) }
+
+pub fn Tour.current(self) -> read Contest { @contests[@contests.size - 1] }
+
+pub fn Tour.finished_count(self) -> Size {
+  if @current().is_over() { @contests.size } else { @contests.size - 1 }
+}
+
+pub fn Tour.is_over(self) -> Bool {
+  claim result == (@contests.size == 4 and every held in @contests { held.is_over() })
+
+  @finished_count() == hill_count
+}
+
+// Takes the player's jump just when the contest on the current hill does.
+pub fn Tour.record(edit self, flown: Jump) -> Bool {
+  spec last = old @contests.size - 1
+  spec rounds = old @contests[last].rounds
+  spec held = rounds[rounds.size - 1]
+  spec is_fair = flown.conditions == held.conditions and flown.outcome is not none
+  claim result == (is_fair and not held.is_over())
+  claim if not result { identical(self, old self) }
+
+  // The jump is added to the current round, and no other hill or round changes.
+  claim @number == old @number and @contests.size == last + 1
+  claim identical(@contests[..last], old @contests[..last])
+  claim @contests[last].rounds.size == rounds.size
+  claim identical(@contests[last].rounds[..rounds.size - 1], rounds[..rounds.size - 1])
+  claim if result {
+    identical(@contests[last].rounds[rounds.size - 1].jumps, held.jumps + [flown])
+  }
+
+  @contests[@contests.size - 1].record(flown)
+}
+
+// Begins the next round, on the next hill if this one is finished. It does nothing until the player
+// has jumped, or after the last hill.
+pub fn Tour.begin_next_round(edit self) {
+  spec last = old @contests.size - 1
+  spec before = old @contests[last]
+  claim if old @is_over() or not before.current().is_over() {
+    identical(self, old self)
+  } else if before.is_over() {
+    @contests.size == last + 2
+      and @current().rounds.size == 1
+      and not @current().current().is_over()
+  } else {
+    @contests.size == last + 1
+      and @current().rounds.size == before.rounds.size + 1
+      and not @current().current().is_over()
+  }
+
+  // The rounds so far stay as they were.
+  claim @number == old @number and identical(@contests[..last], old @contests[..last])
+  claim identical(@contests[last].rounds[..before.rounds.size], before.rounds)
+
+  if not @current().is_over() {
+    @contests[@contests.size - 1].begin_next_round()
+  } else if @contests.size < hill_count {
+    @contests.push(Contest(Hill.numbered(hill_after(@number, @contests.size))))
+  }
+}
+
+// The tour points that a jumper's place in a contest is worth.
+pub fn points_from(held: Contest, jumper: Jumper) -> Int {
+  claim result == [100, 80, 60, 50, 45, 40][held.place_of(jumper) - 1]
+
+  points_for(held.place_of(jumper))
+}
+
+pub proof fn a_better_total_earns_more(held: Contest, a: Jumper, b: Jumper) {
+  claim (held.total_of(a) == held.total_of(b)) == (points_from(held, a) == points_from(held, b))
+  claim (held.total_of(a) > held.total_of(b)) == (points_from(held, a) > points_from(held, b))
+}
+
+pub fn Tour.total_of(self, jumper: Jumper) -> Int {
+  // Each finished hill counts once, and one that's under way counts for nothing.
+  claim result == @contests.sum(held => if held.is_over() { points_from(held, jumper) } else { 0 })
+
+  @contests[..@finished_count()].sum(held => points_from(held, jumper))
+}
+
+pub fn Tour.place_of(self, jumper: Jumper) -> Int {
+  claim result == 1 + Jumper.all.count(other => @total_of(other) > @total_of(jumper))
+
+  scoring.places(Jumper.all.map(other => @total_of(other)))[Int(jumper)]
+}
+
+// A shared win is a win.
+pub fn Tour.is_won(self) -> Bool {
+  claim result == (@is_over() and every rival: Jumper { @total_of(rival) <= @total_of(:you) })
+
+  @is_over() and @place_of(:you) == 1
+}
+
+pub data TourStanding { jumper: Jumper, total: Int, place: Int }
+pub TourStanding is fields.Fields
+
+// Lists every jumper, best first.
+pub fn Tour.standings(self) -> List<TourStanding> {
+  claim is_permutation(result.map(row => row.jumper), Jumper.all)
+  claim every row in result {
+    row.total == @total_of(row.jumper) and row.place == @place_of(row.jumper)
+  }
+
+  claim every i in 1..result.size { result[i - 1].place <= result[i].place }
+  claim every a in result {
+    every b in result {
+      (a.total == b.total) == (a.place == b.place) and (a.total > b.total) == (a.place < b.place)
+    }
+  }
+
+  rows = Jumper.all.map(jumper => TourStanding {
+    jumper,
+    total: @total_of(jumper),
+    place: @place_of(jumper),
+  })
+
+  rows.sorted_by(row => row.place)
+}

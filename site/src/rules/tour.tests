@@ -1,0 +1,101 @@
+import ./flight { Conditions }
+import ./helpers { Drifter, fly_untouched }
+import ./jury { trial_pilot }
+
+fn as_trial(conditions: Conditions) -> Jump { trial_pilot.fly(conditions) }
+
+// Flies so many jumps, and stops as the last of them lands.
+fn flown(number: HillNumber, jumps: Int, fly: fn(Conditions) -> Jump) -> Tour {
+  var circuit = Tour(number)
+  for _ in 0..jumps {
+    circuit.begin_next_round()
+    expect circuit.record(fly(circuit.current().current().conditions))
+  }
+
+  circuit
+}
+
+fn table_of(circuit: Tour) -> Text {
+  circuit.standings().map(row => "{row.place} {row.jumper.label} {row.total}").join(", ")
+}
+
+test "tour 1, untouched, ends with Ingrid and Kenji first and nobody second" {
+  circuit = flown(1, 12, fly_untouched)
+  expect circuit.contests.map(held => held.hill.name)
+    == ["Silver Leap", "Lynx Hollow", "Lantern Hollow", "Ember Brow"]
+  expect circuit.contests[0].current().conditions.gate == 11
+  expect circuit.contests[1].rounds[0].conditions.gate == 12
+  expect circuit.contests.map(held => held.total_of(:you)) == [3864, 3322, 3362, 3684]
+  expect table_of(circuit)
+    == "1 Ingrid 340, 1 Kenji 340, 3 Oskar 280, 4 Mateja 200, 5 Tuuli 180, 6 You 160"
+  expect circuit.is_over() and not circuit.is_won() and circuit.next_number() == 5
+}
+
+test "tour 1, as the trial jumper, is level with Ingrid after three hills, and ends second" {
+  circuit = flown(1, 9, as_trial)
+  expect circuit.contests.map(held => points_from(held, :you)) == [80, 80, 100]
+  expect table_of(circuit).starts_with("1 Ingrid 260, 1 You 260, 3 ") and not circuit.is_won()
+  expect table_of(flown(1, 12, as_trial))
+    == "1 Ingrid 320, 2 You 310, 3 Kenji 290, 4 Oskar 240, 5 Mateja 180, 6 Tuuli 160"
+}
+
+test "everyone who shares a place on a hill gets that place's points" {
+  circuit = flown(7, 3, as_trial)
+  expect (circuit.current().total_of(:ingrid), circuit.current().total_of(:you)) == (6530, 6530)
+  expect table_of(circuit)
+    == "1 Kenji 100, 2 Ingrid 80, 2 You 80, 4 Oskar 50, 5 Mateja 45, 6 Tuuli 40"
+}
+
+test "equal tour totals share the win, whatever the jumps scored" {
+  circuit = flown(18, 12, as_trial)
+  expect table_of(circuit).starts_with("1 Ingrid 360, 1 You 360, 3 Kenji 240, ")
+  expect circuit.contests.sum(held => held.total_of(:ingrid)) == 21720
+  expect circuit.contests.sum(held => held.total_of(:you)) == 21570
+  expect circuit.is_won()
+}
+
+test "hill 1 follows hill 9999" {
+  circuit = flown(9998, 12, as_trial)
+  expect circuit.hills().map(it => Int(it.number)) == [9998, 9999, 1, 2]
+  expect circuit.contests.map(held => held.hill) == circuit.hills()
+  expect circuit.next_number() == 3
+}
+
+test "a round takes one jump, can't be skipped, and the last is followed by no other" {
+  var circuit = Tour(1)
+  for _ in 0..12 {
+    circuit.begin_next_round()
+    circuit.begin_next_round()
+    expect not circuit.is_over()
+    jump = as_trial(circuit.current().current().conditions)
+    expect circuit.record(jump) and not circuit.record(jump)
+  }
+
+  circuit.begin_next_round()
+  expect circuit.is_over() and circuit.contests.size == 4
+}
+
+test "each hill is the contest that it is alone, and gives its points once it's finished" (
+  number: HillNumber,
+  style: Drifter,
+) {
+  set_time_limit(2m)
+  var circuit = Tour(number), totals = List.filled(6, 0)
+  for venue in circuit.hills()[..2] {
+    var alone = Contest(venue)
+    for _ in 0..3 {
+      expect Jumper.all.map(jumper => circuit.total_of(jumper)) == totals
+      alone.begin_next_round()
+      circuit.begin_next_round()
+      jump = style.fly(alone.current().conditions)
+      expect alone.record(jump) and circuit.record(jump)
+    }
+
+    expect circuit.current().standings() == alone.standings()
+    for row in alone.standings() {
+      totals[Int(row.jumper)] += [100, 80, 60, 50, 45, 40][row.place - 1]
+    }
+  }
+
+  expect Jumper.all.map(jumper => circuit.total_of(jumper)) == totals
+}
