@@ -116,7 +116,9 @@ pub fn Contest.lead_in_reach(self) -> Distance? {
   if is_in_reach(needed, @hill) { needed } else { none }
 }
 
-fn is_in_reach(needed: Distance, hill: Hill) -> Bool { 2 * needed.half_meters <= 5 * hill.k_point }
+pub fn is_in_reach(needed: Distance, hill: Hill) -> Bool {
+  2 * needed.half_meters <= 5 * hill.k_point
+}
 
 pub fn Contest.place_of(self, jumper: Jumper) -> Int {
   claim result == 1 + Jumper.all.count(other => @total_of(other) > @total_of(jumper))

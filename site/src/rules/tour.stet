@@ -1,10 +1,11 @@
 // A tour: contests on four hills in a row, which give tour points by place.
 import fields
 import ./contest { Contest }
+import ./distance { Distance, tape_half_meters }
 import ./hill { Hill, HillNumber, last_hill_number }
 import ./jump { Jump }
 import ./jumpers { Jumper }
-import ./scoring
+import ./scoring { Outcome }
 
 pub const hill_count = 4
 
@@ -165,4 +166,56 @@ pub fn Tour.standings(self) -> List<TourStanding> {
   })
 
   rows.sorted_by(row => row.place)
+}
+
+// What the player's last jump has to be, with full marks for style, to leave them first.
+pub type Target = any_jump | at_least(Distance) | out_of_reach
+
+// There's a target just in the last round on the last hill. The player's jump doesn't move it.
+pub fn Tour.target(self) -> Target? {
+  claim (result is not none) == (@contests.size == 4 and @current().rounds.size == 3)
+  claim if result == :any_jump { @is_won_by(Distance { half_meters: 0 }) }
+  claim if result is some(:at_least(needed)) {
+    0 < 4 * needed.half_meters <= 5 * 2 * @current().hill.k_point
+      and @is_won_by(needed)
+      and every shorter: Distance {
+        if shorter.half_meters < needed.half_meters { not @is_won_by(shorter) }
+      }
+  }
+
+  claim if result == :out_of_reach {
+    every distance: Distance {
+      if 4 * distance.half_meters <= 5 * 2 * @current().hill.k_point { not @is_won_by(distance) }
+    }
+  }
+
+  if @contests.size < hill_count or @current().rounds.size < contest.round_count { return none }
+  for half_meters in 0..=tape_half_meters {
+    distance = Distance { half_meters }
+    if not contest.is_in_reach(distance, @current().hill) { break }
+    if @is_won_by(distance) {
+      return if half_meters == 0 { :any_jump } else { :at_least(distance) }
+    }
+  }
+
+  :out_of_reach
+}
+
+// Whether a clean last jump of this length leaves nobody ahead of the player. It can take points
+// from a rival, as well as earn them.
+fn Tour.is_won_by(self, distance: Distance) -> Bool {
+  last = @current()
+  earned = Outcome { distance, landing: :telemark, wobbles: 0 }.points()
+  yours = last.total_of(:you) - last.current().points_of(:you) + earned
+  places = scoring.places(Jumper.all.map(jumper => if jumper == :you {
+    yours
+  } else {
+    last.total_of(jumper)
+  }))
+
+  earlier = @contests[..@contests.size - 1]
+  totals = Jumper.all.map(
+    jumper => earlier.sum(held => points_from(held, jumper)) + points_for(places[Int(jumper)])
+  )
+  totals.all(total => total <= totals[Int(Jumper.you)])
 }

@@ -1,6 +1,7 @@
 import ./flight { Conditions }
 import ./helpers { Drifter, fly_untouched }
 import ./jury { trial_pilot }
+import ./pilot { Pilot }
 
 fn as_trial(conditions: Conditions) -> Jump { trial_pilot.fly(conditions) }
 
@@ -98,4 +99,58 @@ test "each hill is the contest that it is alone, and gives its points once it's 
   }
 
   expect Jumper.all.map(jumper => circuit.total_of(jumper)) == totals
+}
+
+fn before_last_jump(number: HillNumber, fly: fn(Conditions) -> Jump) -> Tour {
+  var circuit = flown(number, 11, fly)
+  expect circuit.target() is none
+  circuit.begin_next_round()
+  circuit
+}
+
+// Tries more and more timid flights, until one goes just so far with full marks for style.
+fn clean_jump(half_meters: Int, conditions: Conditions) -> Jump {
+  for hundredths in 100..2000 by 5 {
+    jump = Pilot { margin: F64(hundredths) / 100.0 }.fly(conditions)
+    if jump.outcome is some(marks)
+        and marks.distance.half_meters == half_meters
+        and marks.style_points() == 600 {
+      return jump
+    }
+  }
+
+  panic("no flight went that far")
+}
+
+test "as the trial jumper on tour 1, it's 135.5 m to lead and 122.0 m to win the tour" {
+  (half_meters, top) = each(
+    (243, "1 Ingrid 320, 2 You 310, "),
+    (244, "1 Ingrid 320, 1 You 320, "),
+    (245, "1 You 320, 2 Ingrid 310, "),
+  )
+  var circuit = before_last_jump(1, as_trial)
+  expect circuit.current().lead_in_reach() == Distance { half_meters: 271 }
+  expect circuit.target() == :at_least(Distance { half_meters: 244 })
+  expect circuit.record(clean_jump(half_meters, circuit.current().current().conditions))
+  expect table_of(circuit).starts_with(top) and circuit.is_won() == (half_meters >= 244)
+  expect circuit.target() == :at_least(Distance { half_meters: 244 })
+}
+
+test "untouched, the tour is out of reach" {
+  expect before_last_jump(1, fly_untouched).target() == :out_of_reach
+}
+
+test "after winning three hills alone, any jump wins the tour, even from last place" {
+  var circuit = before_last_jump(1, given => if given.hill.number < 4 {
+    Pilot { margin: 1.0 }.fly(given)
+  } else {
+    fly_untouched(given)
+  })
+
+  expect circuit.contests[..3].all(
+    held => held.standings()[0].jumper == :you and held.standings()[1].place == 2
+  )
+  expect circuit.target() == :any_jump
+  expect circuit.record(fly_untouched(circuit.current().current().conditions))
+  expect circuit.current().place_of(:you) == 6 and circuit.is_won()
 }
