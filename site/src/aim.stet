@@ -1,11 +1,13 @@
 // The screen is a map of poses: further right leans the body further forward, and higher up raises
 // the tips of the skis.
+import json { Json }
 import ./rules/flight { Conditions, Control, Motion }
 import ./rules/pilot { Pilot }
 import ./rules/wing { Surface }
 
 // A point on the screen, as shares of its width and height from the top left corner.
 pub data Aim { x: F64, y: F64 }
+pub Aim is Json
 
 // A pose that's safely short of both limits at the lip.
 pub const takeoff = Aim.of_pose(Control { body: 36.0, skis: 18.0 })

@@ -1,5 +1,10 @@
 // Steps that the page tests share. The window is small and the frames are few, to keep them quick.
 import test_tabs { BrowserTab, becomes_true, css, open_blank_tab, wait }
+import ./aim
+import ./progress { Attempt, Progress }
+import ./rules/helpers as venues { moves_of }
+import ./rules/hill { HillNumber }
+import ./rules/pilot { Pilot }
 
 pub fn open_game(address: Str = "/") -> BrowserTab {
   tab = open_blank_tab()
@@ -45,4 +50,19 @@ pub fn fly_well(tab: BrowserTab) {
   wait(400ms)
   point(tab, 0.3, 0.77)
   wait_for_marks(tab)
+}
+
+// A tour whose last jump has just landed. They're all untouched, unless there's a pilot.
+pub fn progress_after(number: HillNumber, jumps: Int, flier: Pilot? = none) -> Progress {
+  var kept = Progress("{jumps} jumps of tour {number}", number)
+  for _ in 0..jumps {
+    kept.move_on()
+    if kept.is_at_table { kept.move_on() }
+    given = kept.tour.current().current().conditions
+    moves = moves_of(flier, given)
+    attempt = Attempt { moves, pointer: aim.takeoff, wants_spring: false, owed: 0.0 }
+    expect kept.note(attempt, moves.replay(given) else panic("the moves are sound"))
+  }
+
+  kept
 }

@@ -3,6 +3,7 @@ import ../aim
 import ./flight { Conditions, Control }
 import ./hill { Gate, Hill, HillNumber }
 import ./jump { Jump }
+import ./moves { Moves }
 import ./pilot { Pilot }
 import ./wind { Wind }
 
@@ -23,15 +24,20 @@ pub data Pose { body: i8, skis: i8, held_for: Ticks }
 // Goes through its poses over and over, and springs so many tenths of a meter past the lip.
 pub data Hand { poses: List<Pose>, springs_at: i8 } where poses.size > 0
 
-pub fn Hand.fly(self, conditions: Conditions) -> Jump {
-  by_tick = @poses.flat_map(pose => List.filled(pose.held_for, pose))
-  var flown = Jump(conditions)
-  while flown.outcome is none {
-    pose = by_tick[flown.past.size % by_tick.size]
-    springs = flown.now.position.x >= F64(@springs_at) / 10.0
-    flown.advance(Control { body: F64(pose.body), skis: F64(pose.skis), springs })
+pub fn Hand.control(self, flown: Jump) -> Control {
+  var tick = flown.past.size % @poses.sum(pose => Int(pose.held_for)), index = 0
+  while tick >= @poses[index].held_for {
+    tick -= @poses[index].held_for
+    index += 1
   }
 
+  springs = flown.now.position.x >= F64(@springs_at) / 10.0
+  Control { body: F64(@poses[index].body), skis: F64(@poses[index].skis), springs }
+}
+
+pub fn Hand.fly(self, conditions: Conditions) -> Jump {
+  var flown = Jump(conditions)
+  while flown.outcome is none { flown.advance(@control(flown)) }
   flown
 }
 
@@ -49,4 +55,16 @@ pub fn fly_untouched(conditions: Conditions) -> Jump {
   var flown = Jump(conditions)
   while flown.outcome is none { flown.advance(aim.takeoff.pose()) }
   flown
+}
+
+// The moves of a pilot's whole jump, or of an untouched one if there's no pilot.
+pub fn moves_of(flier: Pilot?, conditions: Conditions) -> Moves {
+  var flown = Jump(conditions), made = Moves()
+  while flown.outcome is none {
+    control = flier?.control(flown.now, conditions) else aim.takeoff.pose()
+    flown.advance(control)
+    made.add(control, 1, flown)
+  }
+
+  made
 }
