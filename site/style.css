@@ -29,6 +29,9 @@ h1, h2, h3, p { margin: 0 }
   box-shadow: 0 1rem 3rem #05081a66;
 }
 
+/* Fills the window, and scrolls a panel that's taller. */
+.backdrop { position: fixed; inset: 0; display: flex; padding: clamp(0.4rem, 1.5vw, 1rem); overflow-y: auto }
+
 /* A row of labeled figures. */
 .facts { display: flex; justify-content: space-between; gap: 1rem; margin: 0; padding: 0.6rem 0; border-block: 1px solid #ffffff22 }
 .facts div { display: block }

@@ -13,6 +13,7 @@ import ./views/marks { Marks }
 import ./views/pause { Paused }
 import ./views/results { Results }
 import ./views/stage { Stage }
+import ./views/tour_table { TourTable }
 
 // Only a jump that the contest has counted can become a best, and only on its own hill.
 claim before records.offer(number, offered) {
@@ -41,11 +42,12 @@ view Page() {
   <main class="dark" on.keydown={press(event)} on.keyup={controls.release(event.key)}>
     <Stage/>
     match game.phase {
-      :briefing => <Briefing/>
+      :briefing => <Briefing key={game.tour is none}/>
       :jumping => <Jumping/>
       :results => <Results/>
+      :tour_table => if game.tour is some(circuit) { <TourTable circuit={circuit}/> }
     }
-    <div class="corner" hidden={game.phase == :results}>
+    <div class="corner" hidden={not game.shows_hill}>
       <button
         class="icon"
         aria-label="Sound"

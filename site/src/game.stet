@@ -1,22 +1,32 @@
-// The state of the page: the contest, which screen is up, and the jump that's being shown.
+// The state of the page: the contest or the tour, which screen is up, and the jump that's being
+// shown.
 import router
 import ./controls
 import ./playback { Playback }
+import ./progress { Attempt }
 import ./records
 import ./rules/contest { Contest }
 import ./rules/flight { Control }
 import ./rules/hill { Hill, HillNumber, last_hill_number, read_hill_number }
 import ./rules/jury
+import ./rules/moves { Moves }
 import ./rules/scoring { Outcome }
+import ./touring
 
-pub type Phase = briefing | jumping | results
+pub type Phase = briefing | jumping | results | tour_table
 
 // How long the trial jumper glides on before the replay starts again, in seconds.
 const replay_gap = 3.0
 
 const resume_seconds = 1.5
 
-pub var competition = Contest(Hill.numbered(hill_in_address() else 1))
+var single = Contest(Hill.numbered(hill_in_address() else 1))
+var is_touring = false
+
+// The tour, if that's what is on the screen.
+pub live tour = if @is_touring { touring.kept?.tour } else { none }
+
+pub live competition = if @tour is some(it) { it.current() } else { @single }
 pub var phase = Phase.briefing
 
 // A practice jump has a coach, and isn't recorded.
@@ -34,8 +44,12 @@ pub var resumes_in = 0.0
 // A press is kept until a tick has used it, since a frame in slow motion may have no tick.
 var wants_spring = false
 
+// What the player has done so far in this jump.
+var moves = Moves()
+
 pub live conditions = @competition.current().conditions
 pub live lead_in_reach = @competition.lead_in_reach()
+pub live shows_hill = @phase is :briefing | :jumping
 pub live is_flying = @phase == :jumping and not @shown.has_landed()
 
 // What's on the screen is flown from the round's gate, in its wind.
@@ -45,7 +59,7 @@ tested claim @shown.jump.conditions == @conditions
 tested claim match @phase {
   :jumping if not @is_practice => @competition.current().outcome_of(:you) == @shown.jump.outcome
   :briefing | :jumping => not @competition.current().is_over()
-  :results => @competition.current().is_over()
+  :results | :tour_table => @competition.current().is_over()
 }
 
 fn hill_in_address() -> HillNumber? { read_hill_number(try router.query("hill")) }
@@ -58,19 +72,27 @@ pub fn start_jump(as_practice: Bool = false) {
   controls.reset()
   @shown = Playback(@conditions)
   @wants_spring = false
+  @moves = Moves()
   @phase = :jumping
 }
 
 pub fn show_results() { @phase = :results }
 
-pub fn next_round() {
-  @competition.begin_next_round()
-  show_briefing()
+// Goes from a round's results, or from the tour's table, to whatever comes next.
+pub fn move_on() {
+  if @is_touring {
+    touring.move_on()
+    show_tour()
+  } else {
+    @single.begin_next_round()
+    show_briefing()
+  }
 }
 
 // The hill goes in the address, so that a link gives a friend the same contest.
 pub fn start_contest(number: HillNumber) {
-  @competition = Contest(Hill.numbered(number))
+  @single = Contest(Hill.numbered(number))
+  @is_touring = false
   router.replace("?hill={number}")
   show_briefing()
 }
@@ -80,6 +102,26 @@ pub fn start_on_another_hill() {
     (@competition.hill.number + Random.below(last_hill_number - 1)) % last_hill_number + 1
   )
 }
+
+pub fn start_tour(number: HillNumber) {
+  touring.start(number)
+  show_tour()
+}
+
+// Opens the tour where it was left.
+pub fn show_tour() {
+  kept = touring.kept else return
+  @is_touring = true
+  router.replace("?tour={kept.tour.number}")
+  show_briefing()
+  if kept.is_at_table {
+    @phase = :tour_table
+  } else if @competition.current().is_over() {
+    @phase = :results
+  }
+}
+
+pub fn leave_tour() { start_contest(@competition.hill.number) }
 
 pub fn show_briefing() {
   @shown = trial_replay()
@@ -105,7 +147,7 @@ pub fn advance(seconds: F64) {
       controls.apply_keys(seconds, @shown.is_landing())
       if @resumes_in > 0.0 { @resumes_in = max(0.0, @resumes_in - seconds) } else { fly(seconds) }
     }
-    :results => return
+    :results | :tour_table => return
   }
 }
 
@@ -120,12 +162,24 @@ fn fly(seconds: F64) {
   ticks_before = @shown.jump.past.size
   @shown.play(seconds, _ => control)
   if @shown.jump.past.size == ticks_before { return }
+  @moves.add(control, @shown.jump.past.size - ticks_before, @shown.jump)
   @wants_spring = false
   if @shown.jump.outcome is some(outcome) and not @is_practice { record_jump(outcome) }
 }
 
+fn attempt() -> Attempt {
+  Attempt {
+    moves: @moves,
+    pointer: controls.pointer,
+    wants_spring: @wants_spring,
+    owed: @shown.owed,
+  }
+}
+
 fn record_jump(outcome: Outcome) {
-  if not @competition.record(@shown.jump) {
+  if @is_touring {
+    touring.note(attempt(), @shown.jump)
+  } else if not @single.record(@shown.jump) {
     panic("the player jumps once a round, in its conditions")
   }
 

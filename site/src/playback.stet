@@ -11,7 +11,7 @@ const flight_pace = 0.28
 pub type Playback {
   pub readonly jump: Jump,
   pub readonly since_landing: F64 = 0.0,
-  owed: F64 = 0.0,
+  pub readonly owed: F64 = 0.0,
 }
 
 pub fn Playback.new(conditions: Conditions) -> Playback { Playback { jump: Jump(conditions) } }

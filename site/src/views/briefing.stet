@@ -6,12 +6,15 @@ import ../records
 import ../rules/contest { round_count }
 import ../rules/hill { last_hill_number, read_hill_number }
 import ../rules/round { Round }
+import ./tour_parts { Itinerary, TourExits, TourOffer }
 
 pub view Briefing() {
   live venue = game.competition.hill
+  live can_choose = game.tour is none and game.competition.rounds.size == 1
 
   <section class="briefing panel">
     <h1>"Leaning on the Air"</h1>
+    if game.tour is some(circuit) { <Itinerary circuit={circuit}/> }
     <header>
       <hgroup>
         <h2>{@venue.name}</h2>
@@ -20,7 +23,7 @@ pub view Briefing() {
           if records.best_on(@venue.number) is some(best) { " · your best {best.label()}" }
         </p>
       </hgroup>
-      if game.competition.rounds.size == 1 { <HillPicker/> }
+      if @can_choose { <HillPicker/> }
     </header>
     <dl class="facts">
       <div><dt>"Round"</dt><dd>"{game.competition.rounds.size} of {round_count}"</dd></div>
@@ -35,6 +38,7 @@ pub view Briefing() {
       <button class="primary" autofocus on.click={game.start_jump()}>"Jump"</button>
       <button on.click={game.start_jump(as_practice: true)}>"Practice with a coach"</button>
     </div>
+    if game.tour is not none { <TourExits/> } else if @can_choose { <TourOffer/> }
     <HowToFly/>
   </section>
 }

@@ -1,5 +1,3 @@
-.backdrop { position: fixed; inset: 0; display: flex; padding: clamp(0.4rem, 1.5vw, 1rem); overflow-y: auto }
-
 .results {
   display: grid;
   grid-template: "header header" auto "standings flights" auto "account flights" 1fr / 26rem minmax(0, 1fr);

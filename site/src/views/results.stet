@@ -1,51 +1,53 @@
 // The screen after each round, and at the end of the contest.
 import ../game
 import ../rules/contest { Contest }
+import ../rules/scoring { place_label }
 import ./flights { Flights }
 import ./standings { Standings }
+import ./tour_parts { TourExits }
 
 pub view Results() {
+  live is_last = game.competition.is_over() and game.tour is none
+
+  <Sheet competition={game.competition} holds_focus={@is_last}>
+    <div class="actions">
+      if @is_last {
+        <button on.click={game.start_contest(game.competition.hill.number)}>"Play again"</button>
+        <button class="primary" on.click={game.start_on_another_hill()}>"Another hill"</button>
+      } else {
+        <button class="primary" autofocus on.click={game.move_on()}>
+          if game.competition.is_over() { "See the tour's table" } else { "Next round" }
+        </button>
+      }
+    </div>
+    if game.tour is some(circuit) and not circuit.is_over() { <TourExits/> }
+  </Sheet>
+}
+
+// A contest's standings, charts and accounts. `children` are its buttons.
+pub view Sheet(competition: Contest, holds_focus: Bool = false, children: view()) {
   <div class="backdrop">
     <section class="results panel">
       <header>
         <hgroup>
           // The keys scroll from wherever the focus is. At the end it's kept off the buttons, so
           // that one press too many can't start a new contest.
-          <h1 tabindex="-1" autofocus={game.competition.is_over()}>{headline(game.competition)}</h1>
-          <p class="muted">"{game.competition.hill.name}, K {game.competition.hill.k_point} m"</p>
+          <h1 tabindex="-1" autofocus={holds_focus}>{headline(competition)}</h1>
+          <p class="muted">"{competition.hill.name}, K {competition.hill.k_point} m"</p>
         </hgroup>
-        <div class="actions">
-          if game.competition.is_over() {
-            <button on.click={game.start_contest(game.competition.hill.number)}>
-              "Play again"
-            </button>
-            <button class="primary" on.click={game.start_on_another_hill()}>"Another hill"</button>
-          } else {
-            <button class="primary" autofocus on.click={game.next_round()}>"Next round"</button>
-          }
-        </div>
+        <div class="row">children()</div>
       </header>
-      <Standings/>
-      <Flights rounds={game.competition.rounds}/>
+      <Standings competition={competition}/>
+      <Flights rounds={competition.rounds}/>
     </section>
   </div>
 }
 
 fn headline(competition: Contest) -> Text {
-  rows = competition.standings()
-  place = rows.first_where(row => row.jumper == :you)?.place else panic("everyone has a place")
-  is_shared = rows.count(row => row.place == place) > 1
-  rank = if is_shared { "joint {ordinal(place)}" } else { ordinal(place) }
+  place = competition.place_of(:you)
+  is_shared = competition.standings().count(row => row.place == place) > 1
+  rank = place_label(place, is_shared)
   if not competition.is_over() { return "You're {rank} after round {competition.rounds.size}" }
   if place > 1 { return "You finish {rank}" }
   if is_shared { "You share the win!" } else { "You win!" }
-}
-
-fn ordinal(place: Int) -> Text {
-  match place {
-    1 => "1st"
-    2 => "2nd"
-    3 => "3rd"
-    else => "{place}th"
-  }
 }

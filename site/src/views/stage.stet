@@ -39,7 +39,7 @@ fn animate(canvas: HTMLCanvasElement) {
     clock += seconds
     game.advance(seconds)
     paint(canvas, clock)
-    if game.phase != :results and not game.is_paused { sound.follow(game.shown) }
+    if game.shows_hill and not game.is_paused { sound.follow(game.shown) }
   }
 }
 

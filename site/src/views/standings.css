@@ -2,6 +2,11 @@
 .standings :global(:is(tr, th)) { --row-background: var(--background); background: var(--row-background) }
 .standings :global(tr:has(.you)) { --row-background: #252a52 }
 
+/* A hill's name wraps, so that four fit on a phone. */
+.tour :global(:is(th, th *)) { white-space: normal }
+
 @media (max-width: 480px) {
   .standings :global(:is(td, th)) { font-size: 0.75rem }
+  .tour :global(:is(td, th)) { padding-inline: 0.125rem }
+  .tour :global(th) { font-size: 0.625rem }
 }

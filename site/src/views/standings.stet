@@ -1,45 +1,72 @@
-// The table of places, distances and totals.
+// The tables of places and totals, for a contest and for a tour.
 import extra/data_table
-import ../game
-import ../rules/contest { Standing }
+import ../rules/contest { Contest }
 import ../rules/jumpers { Jumper }
-import ../rules/scoring { points_label }
+import ../rules/round { Round }
+import ../rules/scoring { place_label, points_label }
+import ../rules/tour { Tour }
 
-pub view Standings() {
-  live rows = game.competition.standings()
-  live table =
-    data_table.table(@rows, row => row.jumper.name, columns(game.competition.rounds.size))
+pub view Standings(competition: Contest) {
+  live rows = competition.standings()
+  live table = data_table.table(
+    @rows,
+    row => row.jumper.name,
+    columns(List.filled_by(competition.rounds.size, i => "R{i + 1}")),
+  )
 
   <data_table.Table table={@table} label="Standings" cards={false} class="standings">
     view cell(row, field) {
       match field {
         "place" => "{row.place}"
-        "jumper" => <b class.you={row.jumper == :you} style.color={row.jumper.color}>
-          {row.jumper.label}
-        </b>
+        "jumper" => <Name jumper={row.jumper}/>
         "total" => <b>{points_label(row.total)}</b>
-        else => if field.to_int() is some(index) { <RoundCell jumper={row.jumper} index={index}/> }
+        else => if field.to_int() is some(index) and competition.rounds.get(index) is some(held) {
+          <RoundCell jumper={row.jumper} held={held}/>
+        }
       }
     }
   </data_table.Table>
 }
 
-// A round's column has the round's index as its field.
-fn columns(round_count: Size) -> List<data_table.Column> {
+pub view TourStandings(circuit: Tour) {
+  live rows = circuit.standings()
+  live names = circuit.hills()[..circuit.finished_count()].map(it => it.name)
+  live table = data_table.table(@rows, row => row.jumper.name, columns(@names))
+
+  <data_table.Table table={@table} label="The tour's table" cards={false} class="standings tour">
+    view cell(row, field) {
+      match field {
+        "place" => "{row.place}"
+        "jumper" => <Name jumper={row.jumper}/>
+        "total" => <b>"{row.total}"</b>
+        else => if field.to_int() is some(index) and circuit.contests.get(index) is some(held) {
+          <div>"{tour.points_from(held, row.jumper)}"</div>
+          <small class="muted">{place_label(held.place_of(row.jumper))}</small>
+        }
+      }
+    }
+  </data_table.Table>
+}
+
+view Name(jumper: Jumper) {
+  <b class.you={jumper == :you} style.color={jumper.color}>{jumper.label}</b>
+}
+
+// A round's column, or a hill's, has its index as its field.
+fn columns(labels: [Text]) -> List<data_table.Column> {
   var all: List<data_table.Column> = [
     data_table.column("place", "#", sortable: false),
     data_table.column("jumper", "Jumper", sortable: false),
   ]
-  for index in 0..round_count {
-    all.push(data_table.column("{index}", "R{index + 1}", numeric: true, has_data: false))
+  for index, label in labels {
+    all.push(data_table.column("{index}", label, numeric: true, has_data: false))
   }
 
   all.push(data_table.column("total", "Total", sortable: false))
   all
 }
 
-view RoundCell(jumper: Jumper, index: Int) {
-  held = game.competition.rounds.get(index) else return
+view RoundCell(jumper: Jumper, held: Round) {
   outcome = held.outcome_of(jumper) else return
 
   <div>{outcome.distance.label()}</div>

@@ -1,0 +1,48 @@
+// What a tour adds to the briefing and the results.
+import ../game
+import ../rules/scoring { place_label }
+import ../rules/tour { Tour, hill_count }
+import ../touring
+
+pub view TourOffer() {
+  <div class="actions">
+    if touring.is_unfinished {
+      <button on.click={game.show_tour()}>"Continue the tour"</button>
+    } else {
+      <button on.click={game.start_tour(game.competition.hill.number)}>"Start a tour"</button>
+    }
+  </div>
+}
+
+pub view Itinerary(circuit: Tour) {
+  <section class="itinerary" aria-label="The tour">
+    <p>
+      <span>"Tour {circuit.number}, hill {circuit.contests.size} of {hill_count}"</span>
+      if circuit.finished_count() > 0 {
+        <b>"You're {rank_in(circuit)}, with {circuit.total_of(:you)} points"</b>
+      }
+    </p>
+    <ol>
+      for i, venue in circuit.hills() key i {
+        <li
+          class.finished={i < circuit.finished_count()}
+          aria-current={if i + 1 == circuit.contests.size { "step" } else { "false" }}
+        >
+          {venue.name}
+        </li>
+      }
+    </ol>
+  </section>
+}
+
+pub view TourExits() {
+  <div class="exits">
+    <button class="ghost small" on.click={game.leave_tour()}>"Single contests"</button>
+  </div>
+}
+
+// The player's place in the tour, such as "joint 2nd".
+pub fn rank_in(circuit: Tour) -> Text {
+  place = circuit.place_of(:you)
+  place_label(place, is_shared: circuit.standings().count(row => row.place == place) > 1)
+}

@@ -1,0 +1,11 @@
+.tour-table {
+  display: grid;
+  grid-template-columns: minmax(0, 1fr);
+  gap: 1rem;
+  width: min(42rem, 100%);
+  margin: auto;
+  padding: clamp(0.7rem, 2vw, 1.5rem);
+}
+
+hgroup { text-align: center }
+h1 { font-size: clamp(1.6rem, 4vw, 2.2rem); font-style: italic; font-weight: 500; outline: none }
