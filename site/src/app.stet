@@ -1,5 +1,6 @@
 // A ski jump that's flown with the pointer. This file picks the screen and hears the keys.
 import icons { Icon }
+import widgets/dialog
 import widgets/toasts
 import widgets/tooltips
 import ./controls
@@ -7,6 +8,7 @@ import ./game
 import ./records
 import ./rules/contest { Contest }
 import ./sound
+import ./touring
 import ./views/briefing { Briefing }
 import ./views/hud { Hud }
 import ./views/marks { Marks }
@@ -22,6 +24,9 @@ claim before records.offer(number, offered) {
   }
 }
 
+// A tour is never given up without asking.
+claim before touring.give_up() { dialog.confirm returned true }
+
 // The marks wait a moment, so that the landing can be seen.
 const judging_seconds = 1.0
 
@@ -33,7 +38,7 @@ fn interrupt() {
 
 task pause_when_away {
   loop {
-    await Window.wait_for(["blur", "visibilitychange"])
+    await Window.wait_for(["blur", "visibilitychange", "pagehide"])
     interrupt()
   }
 }
@@ -63,7 +68,8 @@ view Page() {
         </button>
       }
     </div>
-    if game.is_paused { <Paused/> }
+    if game.is_paused and not game.start_tour.running { <Paused/> }
+    <dialog.ConfirmDialog/>
     <toasts.ToastList/>
     <tooltips.Tooltips/>
   </main>

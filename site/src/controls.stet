@@ -12,6 +12,7 @@ pub var pointer = aim.takeoff
 var held_keys = Set<Text>()
 
 pub fn reset() { @pointer = aim.takeoff }
+pub fn restore(left_at: Aim) { @pointer = left_at }
 
 // A mouse points at a pose. A finger nudges it from anywhere, so that it needn't hide the ribbons.
 pub fn follow(event: PointerEvent) {

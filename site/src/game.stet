@@ -1,6 +1,7 @@
 // The state of the page: the contest or the tour, which screen is up, and the jump that's being
 // shown.
 import router
+import widgets/dialog
 import ./controls
 import ./playback { Playback }
 import ./progress { Attempt }
@@ -19,6 +20,9 @@ pub type Phase = briefing | jumping | results | tour_table
 const replay_gap = 3.0
 
 const resume_seconds = 1.5
+
+// A tour's jump is saved this often, in case the page goes without warning.
+const seconds_between_saves = 0.5
 
 var single = Contest(Hill.numbered(hill_in_address() else 1))
 var is_touring = false
@@ -46,6 +50,7 @@ var wants_spring = false
 
 // What the player has done so far in this jump.
 var moves = Moves()
+var seconds_unsaved = 0.0
 
 pub live conditions = @competition.current().conditions
 pub live lead_in_reach = @competition.lead_in_reach()
@@ -62,6 +67,12 @@ tested claim match @phase {
   :results | :tour_table => @competition.current().is_over()
 }
 
+task open_tour_in_address {
+  touring.load()
+  number = read_hill_number(router.query("tour") else return) else return
+  if touring.kept?.tour.number == number { show_tour() } else { start_tour(number) }
+}
+
 fn hill_in_address() -> HillNumber? { read_hill_number(try router.query("hill")) }
 
 fn trial_replay() -> Playback { Playback.from_lip(@competition.current().conditions) }
@@ -74,6 +85,7 @@ pub fn start_jump(as_practice: Bool = false) {
   @wants_spring = false
   @moves = Moves()
   @phase = :jumping
+  save_jump()
 }
 
 pub fn show_results() { @phase = :results }
@@ -103,9 +115,37 @@ pub fn start_on_another_hill() {
   )
 }
 
-pub fn start_tour(number: HillNumber) {
+// If another tour is unfinished, this opens that one, and asks whether to give it up.
+pub action start_tour(number: HillNumber) {
+  skip if running
+
+  if touring.is_unfinished {
+    show_tour()
+    if not await agrees_to_give_up("Give up, and start tour {number}") { return }
+    touring.give_up()
+  }
+
   touring.start(number)
   show_tour()
+}
+
+pub action give_up_tour() {
+  skip if running
+
+  if not await agrees_to_give_up("Give up") { return }
+  leave_tour()
+  touring.give_up()
+}
+
+fn agrees_to_give_up(accept: Str) -> Bool {
+  circuit = @tour else return false
+  await dialog.confirm(
+    "Give up tour {circuit.number}?",
+    detail: "It will count as neither finished nor won. Your bests stay.",
+    accept: accept,
+    decline: "Keep my tour",
+    is_destructive: true,
+  )
 }
 
 // Opens the tour where it was left.
@@ -114,10 +154,15 @@ pub fn show_tour() {
   @is_touring = true
   router.replace("?tour={kept.tour.number}")
   show_briefing()
-  if kept.is_at_table {
-    @phase = :tour_table
-  } else if @competition.current().is_over() {
-    @phase = :results
+  flown = kept.jump() else return
+  @shown = Playback.resumed(flown, kept.latest?.owed else 0.0)
+  @is_practice = false
+  if flown.outcome is none and kept.latest is some(left) {
+    controls.restore(left.pointer)
+    (@moves, @wants_spring) = (left.moves, left.wants_spring)
+    (@phase, @is_paused, @is_new_best) = (:jumping, true, false)
+  } else {
+    @phase = if kept.is_at_table { :tour_table } else { :results }
   }
 }
 
@@ -130,11 +175,16 @@ pub fn show_briefing() {
   @phase = :briefing
 }
 
-pub fn pause() { @is_paused = @is_flying }
+pub fn pause() {
+  if @is_paused or not @is_flying { return }
+  @is_paused = true
+  save_jump()
+}
 
 pub fn resume() {
   @is_paused = false
   @resumes_in = resume_seconds
+  save_jump()
 }
 
 pub fn spring() { @wants_spring = @resumes_in == 0.0 }
@@ -146,6 +196,8 @@ pub fn advance(seconds: F64) {
     :jumping => {
       controls.apply_keys(seconds, @shown.is_landing())
       if @resumes_in > 0.0 { @resumes_in = max(0.0, @resumes_in - seconds) } else { fly(seconds) }
+      @seconds_unsaved += seconds
+      if @seconds_unsaved >= seconds_between_saves and @is_flying { save_jump() }
     }
     :results | :tour_table => return
   }
@@ -167,18 +219,19 @@ fn fly(seconds: F64) {
   if @shown.jump.outcome is some(outcome) and not @is_practice { record_jump(outcome) }
 }
 
-fn attempt() -> Attempt {
-  Attempt {
-    moves: @moves,
-    pointer: controls.pointer,
-    wants_spring: @wants_spring,
-    owed: @shown.owed,
-  }
+// Only a tour's jump is saved, and not a practice.
+fn save_jump() {
+  @seconds_unsaved = 0.0
+  if not @is_touring or @is_practice { return }
+  touring.note(
+    Attempt { moves: @moves, pointer: controls.pointer, wants_spring: @wants_spring, owed: @shown.owed },
+    @shown.jump,
+  )
 }
 
 fn record_jump(outcome: Outcome) {
   if @is_touring {
-    touring.note(attempt(), @shown.jump)
+    save_jump()
   } else if not @single.record(@shown.jump) {
     panic("the player jumps once a round, in its conditions")
   }

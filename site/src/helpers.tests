@@ -66,3 +66,28 @@ pub fn progress_after(number: HillNumber, jumps: Int, flier: Pilot? = none) -> P
 
   kept
 }
+
+// Opens the page with this tour saved in the browser.
+pub fn open_saved(kept: Progress, address: Str = "/?tour=1") -> BrowserTab {
+  tab = open_game()
+  tab.store(:local, "tour", kept.tour_text())
+  tab.store(:local, "tour.jump", kept.jump_text("a test"))
+  tab.visit(address)
+  tab
+}
+
+// The briefing that follows so many jumps of tour 1.
+pub fn briefing_after(jumps: Int, flier: Pilot? = none) -> Progress {
+  var kept = progress_after(1, jumps, flier: flier)
+  kept.move_on()
+  if kept.is_at_table { kept.move_on() }
+  kept
+}
+
+pub fn wait_for_meters(tab: BrowserTab, meters: F64) {
+  wait_for_lip(tab)
+  expect becomes_true(
+    20s,
+    () => (text_of(tab, ".odometer").cut(' ').0.to_float() else 0.0) >= meters,
+  )
+}

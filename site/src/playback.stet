@@ -16,6 +16,8 @@ pub type Playback {
 
 pub fn Playback.new(conditions: Conditions) -> Playback { Playback { jump: Jump(conditions) } }
 
+pub fn Playback.resumed(jump: Jump, owed: F64) -> Playback { Playback { jump, owed } }
+
 // Skips the inrun, where there's nothing to steer, as far as the first place to spring.
 pub fn Playback.from_lip(conditions: Conditions) -> Playback {
   var skipped = Jump(conditions)

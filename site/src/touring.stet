@@ -1,22 +1,54 @@
-// The player's one tour, which is kept whether or not it's on the screen.
+// The player's one tour, which is kept whether or not it's on the screen, and saved at each change.
 import page
 import ./progress { Attempt, Progress }
 import ./rules/hill { HillNumber }
 import ./rules/jump { Jump }
+import ./tour_store { Texts }
 
 pub var kept: Progress? = none
 
+// This is long, and doesn't change during a jump, so it's only encoded between them.
+var tour_text: Text? = none
+
 pub live is_unfinished = @kept is some(it) and not it.tour.is_over()
 
-pub fn start(number: HillNumber) { @kept = Progress(page.uuid(), number) }
+pub fn load() {
+  texts = tour_store.load()
+  @tour_text = texts.tour
+  @kept = if texts.tour is some(text) { Progress.read(text, texts.jump) } else { none }
+}
+
+// An unfinished tour has to be given up first.
+pub fn start(number: HillNumber) {
+  if @is_unfinished { return }
+  @kept = Progress(page.uuid(), number)
+  save_all()
+}
+
+pub fn give_up() {
+  @kept = none
+  save_all()
+}
 
 // Keeps the place in a jump, and counts it if it has landed.
 pub fn note(attempt: Attempt, flown: Jump) {
   if not (edit @kept is some(it) and it.note(attempt, flown)) {
     panic("the player jumps once a round, in its conditions")
   }
+
+  save()
 }
 
 pub fn move_on() {
   if edit @kept is some(it) { it.move_on() }
+  save_all()
+}
+
+fn save_all() {
+  @tour_text = @kept?.tour_text()
+  save()
+}
+
+fn save() {
+  tour_store.save(Texts { tour: @tour_text, jump: @kept?.jump_text(page.uuid()) })
 }

@@ -1,0 +1,31 @@
+// The tour's two texts in the browser's storage. A slot would decode the whole tour at each save.
+
+const tour_key = "tour"
+const jump_key = "tour.jump"
+
+pub data Texts { tour: Text? = none, jump: Text? = none }
+
+// What this tab last read or wrote.
+var known = Texts {}
+
+fn stored() -> Texts {
+  Texts { tour: Storage.get(:local, tour_key), jump: Storage.get(:local, jump_key) }
+}
+
+pub fn load() -> Texts {
+  @known = stored()
+  @known
+}
+
+// Writes whichever texts have changed. The jump's is only of use once the tour's has been written.
+pub fn save(texts: Texts) {
+  if write(tour_key, texts.tour, edit @known.tour) {
+    _ = write(jump_key, texts.jump, edit @known.jump)
+  }
+}
+
+fn write(key: Str, text: Text?, edit written: Text?) -> Bool {
+  if text != written and not Storage.set(:local, key, text) { return false }
+  written = text
+  true
+}
