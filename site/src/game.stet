@@ -224,7 +224,12 @@ fn save_jump() {
   @seconds_unsaved = 0.0
   if not @is_touring or @is_practice { return }
   touring.note(
-    Attempt { moves: @moves, pointer: controls.pointer, wants_spring: @wants_spring, owed: @shown.owed },
+    Attempt {
+      moves: @moves,
+      pointer: controls.pointer,
+      wants_spring: @wants_spring,
+      owed: @shown.owed,
+    },
     @shown.jump,
   )
 }

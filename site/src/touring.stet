@@ -3,6 +3,7 @@ import page
 import ./progress { Attempt, Progress }
 import ./rules/hill { HillNumber }
 import ./rules/jump { Jump }
+import ./tally
 import ./tour_store { Texts }
 
 pub var kept: Progress? = none
@@ -16,6 +17,9 @@ pub fn load() {
   texts = tour_store.load()
   @tour_text = texts.tour
   @kept = if texts.tour is some(text) { Progress.read(text, texts.jump) } else { none }
+
+  // The page may have gone between saving the last jump and saving the count.
+  count_if_finished()
 }
 
 // An unfinished tour has to be given up first.
@@ -37,6 +41,11 @@ pub fn note(attempt: Attempt, flown: Jump) {
   }
 
   save()
+  count_if_finished()
+}
+
+fn count_if_finished() {
+  if @kept is some(it) and it.tour.is_over() { tally.count(it.id, it.tour.is_won()) }
 }
 
 pub fn move_on() {

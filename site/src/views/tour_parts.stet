@@ -38,7 +38,9 @@ pub view Itinerary(circuit: Tour) {
 pub view TourExits() {
   <div class="exits">
     <button class="ghost small" on.click={game.leave_tour()}>"Single contests"</button>
-    <button class="ghost small" on.click={game.give_up_tour()}>"Give up the tour"</button>
+    if touring.is_unfinished {
+      <button class="ghost small" on.click={game.give_up_tour()}>"Give up the tour"</button>
+    }
   </div>
 }
 

@@ -9,3 +9,4 @@
 
 hgroup { text-align: center }
 h1 { font-size: clamp(1.6rem, 4vw, 2.2rem); font-style: italic; font-weight: 500; outline: none }
+.tally { font-weight: 600; text-align: center }

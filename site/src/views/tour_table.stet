@@ -1,6 +1,8 @@
-// The screen after each hill of a tour.
+// The screen after each hill of a tour, which at the end has the podium.
 import ../game
 import ../rules/tour { Tour, hill_count }
+import ../tally
+import ./podium { Podium }
 import ./standings { TourStandings }
 import ./tour_parts { TourExits, rank_in }
 
@@ -8,16 +10,35 @@ pub view TourTable(circuit: Tour) {
   <div class="backdrop">
     <section class="tour-table panel">
       <hgroup>
-        <h1>"You're {rank_in(circuit)} in the tour"</h1>
+        // At the end the focus is kept off the buttons, so that one press too many starts nothing.
+        <h1 tabindex="-1" autofocus={circuit.is_over()}>{headline(circuit)}</h1>
         <p class="muted">
           "Tour {circuit.number}, after hill {circuit.finished_count()} of {hill_count}"
         </p>
       </hgroup>
+      if circuit.is_over() {
+        <Podium circuit={circuit}/>
+        <p class="tally">
+          "{tally.finished.with_noun("tour", "tours")} finished · {tally.won} won"
+        </p>
+      }
       <div class="actions">
-        <button class="primary" autofocus on.click={game.move_on()}>"Next hill"</button>
+        if circuit.is_over() {
+          <button class="primary" on.click={game.start_tour(circuit.next_number())}>
+            "Next tour"
+          </button>
+        } else {
+          <button class="primary" autofocus on.click={game.move_on()}>"Next hill"</button>
+        }
       </div>
       <TourStandings circuit={circuit}/>
       <TourExits/>
     </section>
   </div>
+}
+
+fn headline(circuit: Tour) -> Text {
+  if not circuit.is_over() { return "You're {rank_in(circuit)} in the tour" }
+  if not circuit.is_won() { return "You finish the tour {rank_in(circuit)}" }
+  if circuit.standings()[1].place == 1 { "You share the tour's win!" } else { "You win the tour!" }
 }
