@@ -3,15 +3,38 @@ import ../game
 import ../rules/tour { Tour, hill_count }
 import ../tally
 import ./podium { Podium }
+import ./results { Sheet }
 import ./standings { TourStandings }
 import ./tour_parts { TourExits, rank_in }
 
 pub view TourTable(circuit: Tour) {
+  // The hill that was last looked back at gets the focus again afterward.
+  var chosen: Size? = none
+  var is_looking_back = false
+
+  if @is_looking_back and @chosen is some(index) {
+    <Sheet competition={circuit.contests[index]}>
+      <div class="actions">
+        <button class="primary" autofocus on.click={@is_looking_back = false}>
+          "Back to the tour's table"
+        </button>
+      </div>
+    </Sheet>
+  } else {
+    <Summary
+      circuit={circuit}
+      chosen={@chosen}
+      on.choose={(@chosen, @is_looking_back) = (value, true)}
+    />
+  }
+}
+
+view Summary(circuit: Tour, chosen: Size?, on.choose: Size) {
   <div class="backdrop">
     <section class="tour-table panel">
       <hgroup>
         // At the end the focus is kept off the buttons, so that one press too many starts nothing.
-        <h1 tabindex="-1" autofocus={circuit.is_over()}>{headline(circuit)}</h1>
+        <h1 tabindex="-1" autofocus={circuit.is_over() and chosen is none}>{headline(circuit)}</h1>
         <p class="muted">
           "Tour {circuit.number}, after hill {circuit.finished_count()} of {hill_count}"
         </p>
@@ -28,10 +51,20 @@ pub view TourTable(circuit: Tour) {
             "Next tour"
           </button>
         } else {
-          <button class="primary" autofocus on.click={game.move_on()}>"Next hill"</button>
+          <button class="primary" autofocus={chosen is none} on.click={game.move_on()}>
+            "Next hill"
+          </button>
         }
       </div>
       <TourStandings circuit={circuit}/>
+      <div class="hills" role="group" aria-label="Look back at a hill">
+        <small class="muted" aria-hidden="true">"Look back at"</small>
+        for i, held in circuit.contests key i {
+          <button class="small" autofocus={chosen == i} on.click={on.choose(i)}>
+            {held.hill.name}
+          </button>
+        }
+      </div>
       <TourExits/>
     </section>
   </div>

@@ -1,5 +1,5 @@
-import test_tabs { css }
-import ../helpers { open_game, play_round, text_of }
+import test_tabs { BrowserTab, css, wait }
+import ../helpers { briefing_after, open_game, open_saved, play_round, progress_after, text_of }
 
 with test_tabs
 
@@ -37,4 +37,40 @@ test "a tour's first hill leads to its table, and then to the next hill from the
   expect tab.count(css(".itinerary")) == 0 and not tab.is_visible("Start a tour")
   tab.click("Continue the tour")
   expect text_of(tab, ".itinerary p > *") == "Tour 1, hill 2 of 4 | You're 6th, with 40 points"
+}
+
+// The standings, two of the accounts, and a column of the chart's pixels for each.
+fn results_of(tab: BrowserTab) -> List<Text> {
+  var seen: List<Text> = [text_of(tab, "hgroup, tbody tr")]
+  for choice in ["Round 1", "Kenji"] {
+    tab.click(css("button", text: choice))
+    wait(400ms)
+    pixels = List.filled_by(60, i => tab.color_at(css("#chart"), 300.0, 7.0 * F64(i)))
+    expect pixels.any(pixel => pixel != pixels[0])
+    seen.push(text_of(tab, ".account") + pixels.map(it => " {it.r},{it.g},{it.b}").join(""))
+  }
+
+  seen
+}
+
+test "choosing a finished hill shows its results as they first were, even after a reload" {
+  set_time_limit(3m)
+  tab = open_saved(briefing_after(2))
+  play_round(tab)
+  at_first = results_of(tab)
+  tab.close()
+
+  later = open_saved(progress_after(1, 9))
+  later.click("See the tour's table")
+  later.reload()
+  expect text_of(later, "th") == "# | Jumper | Silver Leap | Lynx Hollow | Lantern Hollow | Total"
+  expect text_of(later, "tbody tr:last-child") == "6 You 40 6th 40 6th 40 6th 120"
+  expect text_of(later, ".hills button") == "Silver Leap | Lynx Hollow | Lantern Hollow"
+  later.press_in(css("button", text: "Lynx Hollow"), "enter")
+  expect text_of(later, "tbody tr:last-child td:last-child") == "332.2"
+  later.press("enter")
+  expect later.is_focused(css("button", text: "Lynx Hollow"))
+  later.press("shift+tab")
+  later.press("enter")
+  expect results_of(later) == at_first
 }
