@@ -54,6 +54,7 @@ var seconds_unsaved = 0.0
 
 pub live conditions = @competition.current().conditions
 pub live lead_in_reach = @competition.lead_in_reach()
+pub live tour_target = @tour?.target()
 pub live shows_hill = @phase is :briefing | :jumping
 pub live is_flying = @phase == :jumping and not @shown.has_landed()
 

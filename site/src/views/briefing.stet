@@ -6,7 +6,7 @@ import ../records
 import ../rules/contest { round_count }
 import ../rules/hill { last_hill_number, read_hill_number }
 import ../rules/round { Round }
-import ./tour_parts { Itinerary, TourExits, TourOffer }
+import ./tour_parts { Itinerary, TourExits, TourOffer, TourTarget }
 
 pub view Briefing() {
   live venue = game.competition.hill
@@ -33,6 +33,7 @@ pub view Briefing() {
         <dt>"To lead, if clean"</dt><dd>{game.lead_in_reach?.label() else "Out of reach"}</dd>
       </div>
     </dl>
+    if game.tour_target is some(target) { <TourTarget target={target}/> }
     <p class="ruling muted">{ruling(game.competition.current())}</p>
     <div class="actions">
       <button class="primary" autofocus on.click={game.start_jump()}>"Jump"</button>

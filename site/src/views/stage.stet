@@ -61,6 +61,10 @@ fn paint(canvas: HTMLCanvasElement, clock: F64) {
 }
 
 fn paint_rivalry(pen: Pen, camera: Camera) {
+  if game.tour_target is some(:at_least(needed)) {
+    slope.draw_tour_line(pen, camera, game.conditions.hill, needed.meters())
+  }
+
   if game.lead_in_reach is some(needed) {
     slope.draw_lead_line(pen, camera, game.conditions.hill, needed.meters())
   }

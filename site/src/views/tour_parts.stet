@@ -1,7 +1,7 @@
 // What a tour adds to the briefing and the results.
 import ../game
 import ../rules/scoring { place_label }
-import ../rules/tour { Tour, hill_count }
+import ../rules/tour { Target, Tour, hill_count }
 import ../touring
 
 pub view TourOffer() {
@@ -33,6 +33,19 @@ pub view Itinerary(circuit: Tour) {
       }
     </ol>
   </section>
+}
+
+pub view TourTarget(target: Target) {
+  <dl class="target">
+    <dt>"To win the tour, if clean"</dt>
+    <dd>
+      match target {
+        :any_jump => "Any jump"
+        :at_least(needed) => "{needed.label()}"
+        :out_of_reach => "Out of reach"
+      }
+    </dd>
+  </dl>
 }
 
 pub view TourExits() {
