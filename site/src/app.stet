@@ -8,7 +8,9 @@ import ./game
 import ./records
 import ./rules/contest { Contest }
 import ./sound
+import ./tour_store
 import ./touring
+import ./views/behind { Behind }
 import ./views/briefing { Briefing }
 import ./views/hud { Hud }
 import ./views/marks { Marks }
@@ -26,6 +28,9 @@ claim before records.offer(number, offered) {
 
 // A tour is never given up without asking.
 claim before touring.give_up() { dialog.confirm returned true }
+
+// A tab saves the tour only if it has just found that it isn't behind.
+claim before tour_store.save(_) { last tour_store.is_current() returned true }
 
 // The marks wait a moment, so that the landing can be seen.
 const judging_seconds = 1.0
@@ -51,6 +56,7 @@ view Page() {
       :jumping => <Jumping/>
       :results => <Results/>
       :tour_table => if game.tour is some(circuit) { <TourTable circuit={circuit}/> }
+      :behind => <Behind/>
     }
     <div class="corner" hidden={not game.shows_hill}>
       <button

@@ -1,7 +1,9 @@
 // The state of the page: the contest or the tour, which screen is up, and the jump that's being
 // shown.
 import router
+import storage
 import widgets/dialog
+import widgets/toasts
 import ./controls
 import ./playback { Playback }
 import ./progress { Attempt }
@@ -12,9 +14,11 @@ import ./rules/hill { Hill, HillNumber, last_hill_number, read_hill_number }
 import ./rules/jury
 import ./rules/moves { Moves }
 import ./rules/scoring { Outcome }
+import ./tour_store
 import ./touring
 
-pub type Phase = briefing | jumping | results | tour_table
+// A tab is `behind` from when another one saves the tour that it shows, until it has caught up.
+pub type Phase = briefing | jumping | results | tour_table | behind
 
 // How long the trial jumper glides on before the replay starts again, in seconds.
 const replay_gap = 3.0
@@ -66,12 +70,37 @@ tested claim match @phase {
   :jumping if not @is_practice => @competition.current().outcome_of(:you) == @shown.jump.outcome
   :briefing | :jumping => not @competition.current().is_over()
   :results | :tour_table => @competition.current().is_over()
+  :behind => @is_touring
 }
 
 task open_tour_in_address {
-  touring.load()
+  touring.catch_up()
   number = read_hill_number(router.query("tour") else return) else return
   if touring.kept?.tour.number == number { show_tour() } else { start_tour(number) }
+}
+
+live other_tabs = storage.watch(tour_store.tour_key, on.outside_change: check_other_tabs())
+
+// A tab that's frozen, or kept for the Back button, doesn't hear of saves.
+task check_on_return {
+  loop {
+    await Window.wait_for(["focus", "pageshow", "visibilitychange"])
+    check_other_tabs()
+  }
+}
+
+// A single contest only has to know if there's a tour to continue, so it doesn't follow each jump.
+fn check_other_tabs() {
+  if @is_touring {
+    if not tour_store.is_current() { fall_behind() }
+  } else if not tour_store.is_tour_current() {
+    touring.catch_up()
+  }
+}
+
+fn fall_behind() {
+  @is_paused = false
+  @phase = :behind
 }
 
 fn hill_in_address() -> HillNumber? { read_hill_number(try router.query("hill")) }
@@ -94,8 +123,7 @@ pub fn show_results() { @phase = :results }
 // Goes from a round's results, or from the tour's table, to whatever comes next.
 pub fn move_on() {
   if @is_touring {
-    touring.move_on()
-    show_tour()
+    if touring.move_on() { show_tour() } else { fall_behind() }
   } else {
     @single.begin_next_round()
     show_briefing()
@@ -120,22 +148,22 @@ pub fn start_on_another_hill() {
 pub action start_tour(number: HillNumber) {
   skip if running
 
+  if not @is_touring { touring.catch_up() }
   if touring.is_unfinished {
     show_tour()
     if not await agrees_to_give_up("Give up, and start tour {number}") { return }
-    touring.give_up()
+    if not touring.give_up() { return fall_behind() }
   }
 
-  touring.start(number)
-  show_tour()
+  if touring.start(number) { show_tour() } else if @is_touring { fall_behind() }
 }
 
 pub action give_up_tour() {
   skip if running
 
   if not await agrees_to_give_up("Give up") { return }
-  leave_tour()
-  touring.give_up()
+  number = @competition.hill.number
+  if touring.give_up() { start_contest(number) } else { fall_behind() }
 }
 
 fn agrees_to_give_up(accept: Str) -> Bool {
@@ -149,8 +177,17 @@ fn agrees_to_give_up(accept: Str) -> Bool {
   )
 }
 
+// Opens the tour as it was last saved, by this tab or another.
+pub fn continue_tour() {
+  number = @competition.hill.number
+  touring.catch_up()
+  if touring.kept is not none { return show_tour() }
+  toasts.show("That tour is no longer saved.")
+  start_contest(number)
+}
+
 // Opens the tour where it was left.
-pub fn show_tour() {
+fn show_tour() {
   kept = touring.kept else return
   @is_touring = true
   router.replace("?tour={kept.tour.number}")
@@ -167,7 +204,10 @@ pub fn show_tour() {
   }
 }
 
-pub fn leave_tour() { start_contest(@competition.hill.number) }
+pub fn leave_tour() {
+  start_contest(@competition.hill.number)
+  touring.catch_up()
+}
 
 pub fn show_briefing() {
   @shown = trial_replay()
@@ -200,7 +240,7 @@ pub fn advance(seconds: F64) {
       @seconds_unsaved += seconds
       if @seconds_unsaved >= seconds_between_saves and @is_flying { save_jump() }
     }
-    :results | :tour_table => return
+    :results | :tour_table | :behind => return
   }
 }
 
@@ -220,24 +260,26 @@ fn fly(seconds: F64) {
   if @shown.jump.outcome is some(outcome) and not @is_practice { record_jump(outcome) }
 }
 
-// Only a tour's jump is saved, and not a practice.
-fn save_jump() {
+// Only a tour's jump is saved, and not a practice. Returns false if this tab turns out to be
+// behind.
+fn save_jump() -> ignorable Bool {
   @seconds_unsaved = 0.0
-  if not @is_touring or @is_practice { return }
-  touring.note(
-    Attempt {
-      moves: @moves,
-      pointer: controls.pointer,
-      wants_spring: @wants_spring,
-      owed: @shown.owed,
-    },
-    @shown.jump,
-  )
+  if not @is_touring or @is_practice { return true }
+  attempt = Attempt {
+    moves: @moves,
+    pointer: controls.pointer,
+    wants_spring: @wants_spring,
+    owed: @shown.owed,
+  }
+
+  if touring.note(attempt, @shown.jump) { return true }
+  fall_behind()
+  false
 }
 
 fn record_jump(outcome: Outcome) {
   if @is_touring {
-    save_jump()
+    if not save_jump() { return }
   } else if not @single.record(@shown.jump) {
     panic("the player jumps once a round, in its conditions")
   }

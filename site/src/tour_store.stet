@@ -1,6 +1,7 @@
 // The tour's two texts in the browser's storage. A slot would decode the whole tour at each save.
 
-const tour_key = "tour"
+// The jump's key starts with the tour's, so watching this one hears of both.
+pub const tour_key = "tour"
 const jump_key = "tour.jump"
 
 pub data Texts { tour: Text? = none, jump: Text? = none }
@@ -16,6 +17,12 @@ pub fn load() -> Texts {
   @known = stored()
   @known
 }
+
+// Whether no other tab has saved since this one last read or wrote.
+pub fn is_current() -> Bool { stored() == @known }
+
+// The same, leaving out the latest jump.
+pub fn is_tour_current() -> Bool { Storage.get(:local, tour_key) == @known.tour }
 
 // Writes whichever texts have changed. The jump's is only of use once the tour's has been written.
 pub fn save(texts: Texts) {

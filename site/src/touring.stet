@@ -1,4 +1,5 @@
 // The player's one tour, which is kept whether or not it's on the screen, and saved at each change.
+// A change is refused, and returns false, if another tab has saved since this one caught up.
 import page
 import ./progress { Attempt, Progress }
 import ./rules/hill { HillNumber }
@@ -13,7 +14,8 @@ var tour_text: Text? = none
 
 pub live is_unfinished = @kept is some(it) and not it.tour.is_over()
 
-pub fn load() {
+pub fn catch_up() {
+  if tour_store.is_current() { return }
   texts = tour_store.load()
   @tour_text = texts.tour
   @kept = if texts.tour is some(text) { Progress.read(text, texts.jump) } else { none }
@@ -23,34 +25,42 @@ pub fn load() {
 }
 
 // An unfinished tour has to be given up first.
-pub fn start(number: HillNumber) {
-  if @is_unfinished { return }
+pub fn start(number: HillNumber) -> Bool {
+  if not tour_store.is_current() { return false }
+  if @is_unfinished { panic("an unfinished tour is never replaced") }
   @kept = Progress(page.uuid(), number)
   save_all()
+  true
 }
 
-pub fn give_up() {
+pub fn give_up() -> Bool {
+  if not tour_store.is_current() { return false }
   @kept = none
   save_all()
+  true
 }
 
 // Keeps the place in a jump, and counts it if it has landed.
-pub fn note(attempt: Attempt, flown: Jump) {
+pub fn note(attempt: Attempt, flown: Jump) -> Bool {
+  if not tour_store.is_current() { return false }
   if not (edit @kept is some(it) and it.note(attempt, flown)) {
     panic("the player jumps once a round, in its conditions")
   }
 
   save()
   count_if_finished()
+  true
 }
 
 fn count_if_finished() {
   if @kept is some(it) and it.tour.is_over() { tally.count(it.id, it.tour.is_won()) }
 }
 
-pub fn move_on() {
+pub fn move_on() -> Bool {
+  if not tour_store.is_current() { return false }
   if edit @kept is some(it) { it.move_on() }
   save_all()
+  true
 }
 
 fn save_all() {

@@ -7,7 +7,7 @@ import ../touring
 pub view TourOffer() {
   <div class="actions">
     if touring.is_unfinished {
-      <button on.click={game.show_tour()}>"Continue the tour"</button>
+      <button on.click={game.continue_tour()}>"Continue the tour"</button>
     } else {
       <button on.click={game.start_tour(game.competition.hill.number)}>"Start a tour"</button>
     }
