@@ -46,3 +46,7 @@ button:is(.actions *, .icon):not(.primary):hover { background: #363f78 }
 
 .corner { position: fixed; top: 0.75rem; right: 0.75rem; display: flex; flex-direction: column; gap: 0.5rem }
 .corner[hidden] { display: none }
+
+/* This stays up in a flight, so it's thin, and the pointer goes through it. */
+.unsaved { position: fixed; inset: 0 0 auto; background: #ffe45c; color: #0b1030; font-size: 0.75rem; font-weight: 600; line-height: 1.1rem; text-align: center; pointer-events: none }
+.corner:has(~ .unsaved) { top: 1.5rem }

@@ -75,6 +75,9 @@ view Page() {
       }
     </div>
     if game.is_paused and not game.start_tour.running { <Paused/> }
+    if tour_store.has_failed {
+      <p class="unsaved" role="alert">"Couldn't save the tour. Keep this tab open."</p>
+    }
     <dialog.ConfirmDialog/>
     <toasts.ToastList/>
     <tooltips.Tooltips/>

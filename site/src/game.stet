@@ -90,10 +90,11 @@ task check_on_return {
 }
 
 // A single contest only has to know if there's a tour to continue, so it doesn't follow each jump.
+// It waits until it's in view, since the tour may turn out to be damaged, and that has to be seen.
 fn check_other_tabs() {
   if @is_touring {
     if not tour_store.is_current() { fall_behind() }
-  } else if not tour_store.is_tour_current() {
+  } else if Window.is_visible() and not tour_store.is_tour_current() {
     touring.catch_up()
   }
 }

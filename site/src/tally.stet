@@ -13,6 +13,13 @@ pub live won = @saved.value.is_won_by_tour.count((_, is_won) => is_won)
 
 pub fn count(id: Str, is_won: Bool) { @saved.change(it => it.add(id, is_won)) }
 
+// A count that the browser refused is still held in this tab, and any change saves it.
+pub fn retry_save() {
+  if @saved.has_failed {
+    @saved.change(_ => {})
+  }
+}
+
 fn Tally.add(edit self, id: Str, is_won: Bool) {
   spec before = old @is_won_by_tour
   claim if before.has(id) {

@@ -9,12 +9,15 @@ pub data Texts { tour: Text? = none, jump: Text? = none }
 // What this tab last read or wrote.
 var known = Texts {}
 
+pub var has_failed = false
+
 fn stored() -> Texts {
   Texts { tour: Storage.get(:local, tour_key), jump: Storage.get(:local, jump_key) }
 }
 
 pub fn load() -> Texts {
   @known = stored()
+  @has_failed = false
   @known
 }
 
@@ -26,9 +29,18 @@ pub fn is_tour_current() -> Bool { Storage.get(:local, tour_key) == @known.tour 
 
 // Writes whichever texts have changed. The jump's is only of use once the tour's has been written.
 pub fn save(texts: Texts) {
-  if write(tour_key, texts.tour, edit @known.tour) {
-    _ = write(jump_key, texts.jump, edit @known.jump)
+  @has_failed = not (write(tour_key, texts.tour, edit @known.tour)
+    and write(jump_key, texts.jump, edit @known.jump))
+}
+
+// Moves what was just loaded to keys of its own, or drops it if there's no room.
+pub fn set_aside() {
+  for (key, text) in [(tour_key, @known.tour), (jump_key, @known.jump)] {
+    _ = Storage.set(:local, key, none)
+    _ = Storage.set(:local, "{key}.unread", text)
   }
+
+  @known = stored()
 }
 
 fn write(key: Str, text: Text?, edit written: Text?) -> Bool {

@@ -1,6 +1,7 @@
 // The player's one tour, which is kept whether or not it's on the screen, and saved at each change.
 // A change is refused, and returns false, if another tab has saved since this one caught up.
 import page
+import widgets/toasts
 import ./progress { Attempt, Progress }
 import ./rules/hill { HillNumber }
 import ./rules/jump { Jump }
@@ -19,6 +20,14 @@ pub fn catch_up() {
   texts = tour_store.load()
   @tour_text = texts.tour
   @kept = if texts.tour is some(text) { Progress.read(text, texts.jump) } else { none }
+  if @kept is none and texts.tour is not none {
+    tour_store.set_aside()
+    toasts.show(
+      "Your saved tour couldn't be read, and has been set aside.",
+      kind: :warning,
+      duration: 10s,
+    )
+  }
 
   // The page may have gone between saving the last jump and saving the count.
   count_if_finished()
@@ -66,6 +75,7 @@ pub fn move_on() -> Bool {
 fn save_all() {
   @tour_text = @kept?.tour_text()
   save()
+  tally.retry_save()
 }
 
 fn save() {
