@@ -82,11 +82,13 @@ pub fn draw_lead_line(pen: Pen, camera: Camera, hill: Hill, meters: F64) {
   tag(pen, "To lead", sign, "#7effb2", size: 14.0)
 }
 
-// This one is wider and runs further still, so that both lines and both labels show when they meet.
+// This one is wider, and its label hangs lower, so that both show when it meets the line to lead.
 pub fn draw_tour_line(pen: Pen, camera: Camera, hill: Hill, meters: F64) {
   middle = hill.snow_at(hill.x_at(meters))
-  sign = camera.project(middle - across * 2.8) + Vector { x: -44.0, y: 44.0 }
-  line(pen, [sign, camera.project(middle + across)], "#9b4dff", camera.scale * 0.5)
+  end = camera.project(middle - across * 2.8)
+  sign = end + Vector { y: 72.0 }
+  line(pen, [end, camera.project(middle + across)], "#9b4dff", camera.scale * 0.5)
+  line(pen, [end, sign], "#9b4dff", 2.0)
   tag(pen, "To win the tour", sign, "#d9bcff", size: 14.0)
 }
 

@@ -36,4 +36,7 @@ input { width: 4rem; min-width: 0; text-align: center }
 @media (max-width: 700px) {
   .briefing { inset: auto 0.5rem 0.5rem; gap: 0.7rem; width: auto; max-height: 66%; padding: 1.1rem; translate: none }
   h1 { font-size: 2rem }
+
+  /* The tour's hills take the title's place, so that Jump stays in view. */
+  .touring h1 { position: absolute; clip-path: inset(50%) }
 }

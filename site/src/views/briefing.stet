@@ -12,7 +12,7 @@ pub view Briefing() {
   live venue = game.competition.hill
   live can_choose = game.tour is none and game.competition.rounds.size == 1
 
-  <section class="briefing panel">
+  <section class="briefing panel" class.touring={game.tour is not none}>
     <h1>"Leaning on the Air"</h1>
     if game.tour is some(circuit) { <Itinerary circuit={circuit}/> }
     <header>

@@ -1,5 +1,8 @@
 import test_tabs { BrowserTab, css, wait }
-import ../helpers { briefing_after, open_saved, text_of, wait_for_marks }
+import ../helpers {
+  briefing_after, open_saved, play_round, progress_after, text_of, wait_for_marks,
+}
+import ../rules/hill { Hill }
 import ../rules/jury { trial_pilot }
 import ../rules/pilot { Pilot }
 
@@ -49,4 +52,51 @@ test "no earlier briefing says what wins the tour" {
   set_time_limit(2m)
   tab = open_saved(briefing_after(each(8, 10), flier: trial_pilot))
   expect tab.is_visible("Jump") and tab.count(css(".target")) == 0
+}
+
+fn expect_to_fit(tab: BrowserTab, panel: Str) {
+  expect tab.count(css(panel)) == 1 and not tab.overflows_horizontally(css(panel))
+  edges = tab.bounding_box(css(panel))
+  expect edges.x >= 0.0 and edges.x + edges.width <= 320.0
+  for box in tab.bounding_boxes(css("{panel} :is(button, li, dd, table, .winner)")) {
+    expect box.x >= edges.x and box.x + box.width <= edges.x + edges.width
+  }
+}
+
+test "each screen of a tour fits 320 pixels" {
+  set_time_limit(3m)
+  tab = open_saved(briefing_after(11, flier: trial_pilot))
+  tab.resize(320, 640)
+  expect_to_fit(tab, ".briefing")
+  jump = tab.bounding_box("Jump")
+  expect jump.y + jump.height < 632.0
+  tab.visit("/?tour=9998")
+  expect_to_fit(tab, "dialog")
+  tab.click("Keep my tour")
+  play_round(tab)
+  expect_to_fit(tab, ".results")
+  tab.click("See the tour's table")
+  expect_to_fit(tab, ".tour-table")
+  tab.click(css("button", text: "Lantern Hollow"))
+  expect_to_fit(tab, ".results")
+  tab.store(:local, "tour", none)
+  expect_to_fit(tab, ".behind")
+}
+
+test "the table fits 320 pixels in the tour whose hills have the longest names" {
+  set_time_limit(2m)
+  letters = List.filled_by(
+    9999,
+    i => Hill.numbered(i + 1).name.words().list().map(it => it.size).max() else 0,
+  )
+  first = List.filled_by(9996, i => Int(i)).max_by(i => letters[i..i + 4].sum()) else 0
+  tab = open_saved(progress_after(first + 1, 12), address: "/?tour={first + 1}")
+  tab.resize(320, 640)
+  tab.click("See the tour's table")
+  expect_to_fit(tab, ".tour-table")
+}
+
+test "random clicks, keys and reloads never break a tour" {
+  set_time_limit(3m)
+  open_saved(progress_after(1, each(1, 3))).run_random_steps(30)
 }
