@@ -29,8 +29,8 @@ claim before records.offer(number, offered) {
 // A tour is never given up without asking.
 claim before touring.give_up() { dialog.confirm returned true }
 
-// A tab saves the tour only if it has just found that it isn't behind.
-claim before tour_store.save(_) { last tour_store.is_current() returned true }
+// A tab saves the tour only after finding that it isn't behind.
+claim before tour_store.save(_) { tour_store.is_current() returned true }
 
 // The marks wait a moment, so that the landing can be seen.
 const judging_seconds = 1.0

@@ -11,9 +11,9 @@ import ./records
 import ./rules/contest { Contest }
 import ./rules/flight { Control }
 import ./rules/hill { Hill, HillNumber, last_hill_number, read_hill_number }
+import ./rules/jump { Jump }
 import ./rules/jury
 import ./rules/moves { Moves }
-import ./rules/scoring { Outcome }
 import ./tour_store
 import ./touring
 
@@ -116,7 +116,7 @@ pub fn start_jump(as_practice: Bool = false) {
   @wants_spring = false
   @moves = Moves()
   @phase = :jumping
-  save_jump()
+  save_jump(@shown.jump)
 }
 
 pub fn show_results() { @phase = :results }
@@ -220,13 +220,13 @@ pub fn show_briefing() {
 pub fn pause() {
   if @is_paused or not @is_flying { return }
   @is_paused = true
-  save_jump()
+  save_jump(@shown.jump)
 }
 
 pub fn resume() {
   @is_paused = false
   @resumes_in = resume_seconds
-  save_jump()
+  save_jump(@shown.jump)
 }
 
 pub fn spring() { @wants_spring = @resumes_in == 0.0 }
@@ -239,7 +239,7 @@ pub fn advance(seconds: F64) {
       controls.apply_keys(seconds, @shown.is_landing())
       if @resumes_in > 0.0 { @resumes_in = max(0.0, @resumes_in - seconds) } else { fly(seconds) }
       @seconds_unsaved += seconds
-      if @seconds_unsaved >= seconds_between_saves and @is_flying { save_jump() }
+      if @seconds_unsaved >= seconds_between_saves and @is_flying { save_jump(@shown.jump) }
     }
     :results | :tour_table | :behind => return
   }
@@ -258,12 +258,12 @@ fn fly(seconds: F64) {
   if @shown.jump.past.size == ticks_before { return }
   @moves.add(control, @shown.jump.past.size - ticks_before, @shown.jump)
   @wants_spring = false
-  if @shown.jump.outcome is some(outcome) and not @is_practice { record_jump(outcome) }
+  if @shown.has_landed() and not @is_practice { record_jump(@shown.jump) }
 }
 
 // Only a tour's jump is saved, and not a practice. Returns false if this tab turns out to be
 // behind.
-fn save_jump() -> ignorable Bool {
+fn save_jump(flown: Jump) -> ignorable Bool {
   @seconds_unsaved = 0.0
   if not @is_touring or @is_practice { return true }
   attempt = Attempt {
@@ -273,17 +273,18 @@ fn save_jump() -> ignorable Bool {
     owed: @shown.owed,
   }
 
-  if touring.note(attempt, @shown.jump) { return true }
+  if touring.note(attempt, flown) { return true }
   fall_behind()
   false
 }
 
-fn record_jump(outcome: Outcome) {
+fn record_jump(take flown: Jump) {
+  outcome = flown.outcome else panic("it has landed")
   if @is_touring {
-    if not save_jump() { return }
-  } else if not @single.record(@shown.jump) {
+    if not save_jump(flown) { return }
+  } else if not @single.record(flown) {
     panic("the player jumps once a round, in its conditions")
   }
 
-  @is_new_best = records.offer(@competition.hill.number, outcome)
+  @is_new_best = records.offer(flown.conditions.hill.number, outcome)
 }

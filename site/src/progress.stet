@@ -30,6 +30,14 @@ pub fn Progress.new(id: Str, number: HillNumber) -> Progress { Progress { id, to
 // Keeps the place in the current round's jump, and counts it if it has landed. Returns false if the
 // round already has its jump, or this one isn't flown in its conditions.
 pub fn Progress.note(edit self, attempt: Attempt, flown: Jump) -> Bool {
+  spec before = old @tour.current().current()
+  claim result == (not before.is_over() and flown.conditions == before.conditions)
+  claim if not result { identical(self, old self) }
+  claim if flown.outcome is none { identical(@tour, old @tour) }
+  claim if result and flown.outcome is not none {
+    identical(@tour.current().current().jumps, before.jumps + [flown])
+  }
+
   held = @tour.current().current()
   if held.is_over() or flown.conditions != held.conditions { return false }
   @latest = attempt

@@ -5,7 +5,7 @@ import ./distance { Distance, tape_half_meters }
 import ./hill { Hill, HillNumber, last_hill_number }
 import ./jump { Jump }
 import ./jumpers { Jumper }
-import ./scoring { Outcome }
+import ./scoring { Outcome, Tenths }
 
 pub const hill_count = 4
 
@@ -79,7 +79,18 @@ pub fn Tour.record(edit self, flown: Jump) -> Bool {
     identical(@contests[last].rounds[rounds.size - 1].jumps, held.jumps + [flown])
   }
 
-  @contests[@contests.size - 1].record(flown)
+  // A clean last jump wins the tour just when the briefing's reckoning said that it would.
+  claim if result and @is_over() and flown.outcome is some(marks) and marks.style_points() == 600 {
+    @is_won() == (old self).is_won_by(marks.distance)
+  }
+
+  spec before = self
+  if not @contests[@contests.size - 1].record(flown) { return false }
+  proof if @is_over() and flown.outcome is some(marks) and marks.style_points() == 600 {
+    ends_as_reckoned(before, self, marks.distance)
+  }
+
+  true
 }
 
 // Begins the next round, on the next hill if this one is finished. It does nothing until the player
@@ -204,18 +215,67 @@ pub fn Tour.target(self) -> Target? {
 // Whether a clean last jump of this length leaves nobody ahead of the player. It can take points
 // from a rival, as well as earn them.
 fn Tour.is_won_by(self, distance: Distance) -> Bool {
-  last = @current()
-  earned = Outcome { distance, landing: :telemark, wobbles: 0 }.points()
-  yours = last.total_of(:you) - last.current().points_of(:you) + earned
-  places = scoring.places(Jumper.all.map(jumper => if jumper == :you {
-    yours
-  } else {
-    last.total_of(jumper)
-  }))
+  Jumper.all.all(rival => @total_with(distance, rival) <= @total_with(distance, :you))
+}
 
-  earlier = @contests[..@contests.size - 1]
-  totals = Jumper.all.map(
-    jumper => earlier.sum(held => points_from(held, jumper)) + points_for(places[Int(jumper)])
-  )
-  totals.all(total => total <= totals[Int(Jumper.you)])
+// A jumper's tour total, if the current hill ended with a clean jump of this length.
+fn Tour.total_with(self, distance: Distance, jumper: Jumper) -> Int {
+  earlier = @contests[..@contests.size - 1].sum(held => points_from(held, jumper))
+  earlier + points_for(place_with(@current(), distance, jumper))
+}
+
+fn place_with(last: Contest, distance: Distance, jumper: Jumper) -> Int {
+  own = score_with(last, distance, jumper)
+  1 + Jumper.all.count(other => score_with(last, distance, other) > own)
+}
+
+fn score_with(last: Contest, distance: Distance, jumper: Jumper) -> Tenths {
+  if jumper != :you { return last.total_of(jumper) }
+  carried = last.total_of(:you) - last.current().points_of(:you)
+  carried + Outcome { distance, landing: :telemark, wobbles: 0 }.points()
+}
+
+proof fn ends_as_reckoned(before: Tour, after: Tour, distance: Distance) {
+  require after.is_over() and before.contests.size == 4
+  require identical(after.contests[..3], before.contests[..3])
+  require every jumper: Jumper {
+    after.current().total_of(jumper) == score_with(before.current(), distance, jumper)
+  }
+
+  claim after.is_won() == before.is_won_by(distance)
+
+  prove every jumper: Jumper {
+    after.current().place_of(jumper) == place_with(before.current(), distance, jumper)
+  }
+
+  prove every jumper: Jumper {
+    after.total_of(jumper)
+      == after.contests[..3].sum(held => points_from(held, jumper))
+        + points_from(after.current(), jumper)
+  }
+
+  prove every jumper: Jumper {
+    after.total_of(jumper) == before.total_with(distance, jumper)
+  }
+}
+
+pub proof fn flying_further_never_loses_the_tour(
+  circuit: Tour,
+  enough: Distance,
+  further: Distance,
+) {
+  require circuit.is_won_by(enough) and further.half_meters >= enough.half_meters
+  claim circuit.is_won_by(further)
+
+  last = circuit.current()
+  prove score_with(last, further, :you) >= score_with(last, enough, :you)
+  prove place_with(last, further, :you) <= place_with(last, enough, :you)
+  prove every rival: Jumper {
+    rival == :you or place_with(last, further, rival) >= place_with(last, enough, rival)
+  }
+
+  prove circuit.total_with(further, :you) >= circuit.total_with(enough, :you)
+  prove every rival: Jumper {
+    rival == :you or circuit.total_with(further, rival) <= circuit.total_with(enough, rival)
+  }
 }
