@@ -191,3 +191,21 @@ test "a finished tour is replaced without asking" {
   expect text_of(tab, ".itinerary p") == "Tour 9998, hill 1 of 4"
   expect not tab.is_visible("Keep my tour")
 }
+
+test "after a link is declined by keyboard, the keys go on with my tour" {
+  set_time_limit(2m)
+  (mine, button) = each((briefing_after(6), "Jump"), (progress_after(1, 1), "Next round"))
+  tab = open_saved(mine, address: "/?tour=7")
+  expect tab.is_focused("Keep my tour")
+  tab.press(each("enter", "escape"))
+  expect tab.address() == "/?tour=1" and tab.is_focused(button)
+}
+
+test "a new tour on the same hills has an id of its own, so that it's counted too" {
+  tab = open_game(address: "/?tour=1")
+  first = saved_tour(tab)
+  tab.click("Give up the tour")
+  tab.click("Give up")
+  tab.click("Start a tour")
+  expect saved_tour(tab).0 is not none and saved_tour(tab) != first
+}

@@ -1,5 +1,6 @@
 import test_tabs { BrowserTab, css, wait }
 import ../helpers { briefing_after, open_game, open_saved, play_round, progress_after, text_of }
+import ../rules/jury { trial_pilot }
 
 with test_tabs
 
@@ -73,4 +74,15 @@ test "choosing a finished hill shows its results as they first were, even after 
   later.press("shift+tab")
   later.press("enter")
   expect results_of(later) == at_first
+}
+
+test "the table gives everyone who shares a place that place's points" {
+  set_time_limit(2m)
+  tab = open_saved(progress_after(7, 3, flier: trial_pilot), address: "/?tour=7")
+  tab.click("See the tour's table")
+  expect text_of(tab, "h1") == "You're joint 2nd in the tour"
+  expect tab.texts(css("tbody tr")) == [
+    "1 Kenji 100 1st 100", "2 Ingrid 80 2nd 80", "2 You 80 2nd 80", "4 Oskar 50 4th 50",
+    "5 Mateja 45 5th 45", "6 Tuuli 40 6th 40",
+  ]
 }
