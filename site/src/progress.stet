@@ -84,13 +84,7 @@ pub fn Progress.jump_text(self, stamp: Str) -> Text? {
 pub fn Progress.read(tour_text: Str, jump_text: Str?) -> Progress? {
   saved = try json.try_decode<SavedTour>(tour_text)
   var found = Progress(saved.id, saved.number)
-  for made in saved.jumps {
-    if found.is_at_table { found.move_on() }
-    attempt = Attempt { moves: made, pointer: aim.takeoff, wants_spring: false, owed: 0.0 }
-    if made.points is none or not found.repeat(attempt) { return none }
-    found.move_on()
-  }
-
+  if not found.repeat_all(saved.jumps) { return none }
   if not saved.is_at_table { found.move_on() }
   if found.is_at_table != saved.is_at_table { return none }
   last = try json.try_decode<SavedJump>(jump_text else return found)
@@ -98,6 +92,25 @@ pub fn Progress.read(tour_text: Str, jump_text: Str?) -> Progress? {
   // The tour's text is written first, so the jump's may be left over from before.
   if last.tour_id != saved.id or last.index < saved.jumps.size { return found }
   if last.index == saved.jumps.size and found.repeat(last.attempt) { found } else { none }
+}
+
+fn Progress.repeat_all(edit self, jumps: [Moves]) -> Bool {
+  for made in jumps {
+    if not @repeat_earlier(made) { return false }
+  }
+
+  true
+}
+
+// Flies a jump that the player has moved on from, which has to have landed.
+fn Progress.repeat_earlier(edit self, made: Moves) -> Bool {
+  claim @id == old @id and @tour.number == old @tour.number
+
+  if @is_at_table { @move_on() }
+  attempt = Attempt { moves: made, pointer: aim.takeoff, wants_spring: false, owed: 0.0 }
+  if made.points is none or not @repeat(attempt) { return false }
+  @move_on()
+  true
 }
 
 fn Progress.repeat(edit self, attempt: Attempt) -> Bool {
