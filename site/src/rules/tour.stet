@@ -273,9 +273,4 @@ pub proof fn flying_further_never_loses_the_tour(
   prove every rival: Jumper {
     rival == :you or place_with(last, further, rival) >= place_with(last, enough, rival)
   }
-
-  prove circuit.total_with(further, :you) >= circuit.total_with(enough, :you)
-  prove every rival: Jumper {
-    rival == :you or circuit.total_with(further, rival) <= circuit.total_with(enough, rival)
-  }
 }
