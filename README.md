@@ -1,6 +1,6 @@
 # Leaning on the Air
 
-A ski jump in slow motion, flown with the pointer. Your body and your skis are two wings, and ribbons show the air clinging to each or tearing away. The longest flights stay just short of losing lift. You jump three rounds against five computer jumpers, and a chart lays the flights together and marks where each gained or lost distance.
+A ski jump in slow motion, flown with the pointer. Your body and your skis are two wings, and ribbons show the air clinging to each or tearing away. The longest flights stay just short of losing lift. You jump three rounds against five computer jumpers, and a chart lays the flights together and marks where each gained or lost distance. A tour links four hills, and waits for you if you put it down.
 
 It's a web page written in Stet, whose pages are experimental. It has been tried only in Chromium.
 
@@ -52,7 +52,7 @@ Tour N is hill N and the next three, with hill 1 following 9999. A single contes
 
 ## What's proved
 
-These are claims in site/src/rules/, apart from those on best jumps, which are in records.stet and app.stet. They cover the calls that return: that every flight comes down is only tested.
+These are claims in site/src/rules/, apart from those on best jumps and on keeping a tour, which are in records.stet, progress.stet, tally.stet and app.stet. They cover the calls that return: that every flight comes down is only tested.
 
 **The gate**
 - The jury lowers the gate only from one whose trial went past the K point. It stops at a gate whose trial didn't, or at the lowest. How far a trial flies is only tested.
@@ -81,9 +81,23 @@ These are claims in site/src/rules/, apart from those on best jumps, which are i
 - A jump becomes a hill's best just when it's no fall, and is longer than the best so far. It changes no other hill's, so no jump loses or shortens a best. Saving the bests in the browser, and reading them back, are only tested.
 - The page offers as a best only the marks of a jump that the contest has counted, under that jump's own hill. So a practice can't set one. This rests on Stet's experimental model of pages. That every counted jump is offered is only tested.
 
+**The tour**
+- Its contests are on hill N and the next three, with hill 1 following 9999, and none begins before the last is over. Each is a contest like any other, so all of the above holds for it, from the opening gate.
+- It takes the player's jump just when that's finished, has the round's conditions, and is their first in the round. Neither that nor moving on changes an earlier round or hill. It's over just when all four contests are.
+- A hill gives 100, 80, 60, 50, 45 or 40 points by place. Equal scores on it get equal points, and a higher score gets more.
+- A tour total is the sum of that jumper's points for the finished hills. The table lists each jumper once, best first, and two share a place just when their totals are equal. The tour is won just when it's over and nobody has more than the player.
+- The distance to win the tour is given just in its last round. It's the shortest clean jump that wins, and any longer one wins too. It's "Any jump" only if 0.0 m wins, and "Out of reach" only if nothing up to a quarter past the K point does. A clean last jump then wins the tour just as was reckoned. That the briefing and the hill go by this is only tested.
+
+**Keeping a tour**
+- Saving the place in a jump changes no result, and is refused once the round has its jump. A saved jump that's flown again has the round's gate and wind, and the points that it was saved with, or else it's refused. That it comes back the same in every other way, and that none is lost, are only tested.
+- A tour's id is counted once, and counting it changes no other's. That each tour has an id of its own, is counted when it's finished, and that the count is saved are only tested.
+- The page gives up a tour only after a yes to a question, and saves one only after finding that it isn't behind. These rest on Stet's experimental model of pages. How it finds that out, and that it does so just before each save, are only tested. A browser has no lock on its storage, so of two tabs that save within a few milliseconds, one finds out just afterward.
+
 ## What's checked as it runs
 
 - The page panics if the contest refuses the player's jump, so one can't be dropped in silence.
+- It also panics sooner than start a tour over an unfinished one.
+- A saved tour is read by flying its jumps again under the rules above. It's damaged if a jump doesn't land on its last tick with its saved points.
 - A hill number from the address or the field, and each saved best's hill and distance, have their ranges checked as they're read.
 - Indexes and sums that the compiler can't prove safe keep their guards. Nothing claims that the page never panics.
 
@@ -93,6 +107,8 @@ These are claims in site/src/rules/, apart from those on best jumps, which are i
 - The hills and their pockets, and that each rival's jump is flown in their own way.
 - The parts that are named above. Generated wild flights are measured with a second tape, scored by a second scorekeeper, have their springs repeated by a second trial jumper, and are laid out on the chart.
 - What the page shows and does. Page tests play with a mouse, a finger and the keys. They read back the briefing, the marks, the accounts and the standings, scroll by key, measure the cues against the buttons, and sample the pixels of the hill and the chart. One plays a whole contest to a shared place and a shared win.
+- Putting a tour down. Generated flights are saved at any tick and read back, and saves are cut short at every byte. Page tests fly a whole tour by keyboard, reload on the inrun, in the air and at the landing, race two tabs, fill the storage, and measure each screen at 320 pixels.
+- That saving doesn't make a flight stutter. A test checks that a save in midair writes only that jump, about twice a second. Timed by hand in Chromium, on the largest hills with the pointer never still, a frame that saved took about 4 ms, and the whole tour was 520 KB and took a quarter of a second to read.
 - That the ribbons stay within their reach, and the rivals' names outside it.
 - That the jump on the screen has the round's gate and wind, and that the marks shown are those that the round holds. These are the two `tested claim`s in game.stet, which every page test checks as it goes.
 
@@ -100,6 +116,6 @@ The tests run the sound and check how its pitch changes, but nobody has listened
 
 ## The code
 
-In site/src/, rules/ has the hill, the flight and the contest, and knows nothing of the page. picture/ draws on the canvases, views/ has the markup, and game.stet has the state.
+In site/src/, rules/ has the hill, the flight and the contest, and knows nothing of the page. picture/ draws on the canvases, views/ has the markup, and game.stet has the state. progress.stet turns a tour into text and back, tour_store.stet keeps that in the browser, and touring.stet is the only way to change it. A tour is saved as the controls of its jumps, so **a change to how jumps fly or score makes saved tours unreadable.**
 
 The page uses Stet's look, data table, dialog, tabs, toasts, tooltips and icons. It leaves out two parts that might have fitted. widgets/shortcuts runs a command for each press, while flying needs keys that are held. extra/zoomable would only enlarge the chart's pixels, and the chart is redrawn to fit its space.
