@@ -15,7 +15,7 @@ It's a web page written in Stet, whose pages are experimental. It has been tried
 3. **Read the ribbons.** Blue is safe, gold and shivering is the most lift, and red has torn away. A green pocket of rising air carries you, but meets you more steeply, so ease off as you enter it.
 4. **Land.** Sweep left to stand up just before the snow.
 
-A practice jump doesn't count, and has a coach's ring to follow. Escape pauses. The keys scroll the results as soon as they open, and after the last round neither Enter nor Space starts a new contest until you Tab to a button. A hill's number decides its size, its pockets, its weather and the rivals' form, so a link such as `?hill=7` gives a friend the same contest. The browser keeps your longest jump on each hill, not counting falls or practice. A saved best that's damaged or out of range is passed over alone. A reload starts a single contest again.
+A practice jump doesn't count, and has a coach's ring to follow. Escape pauses, and the dialog names the hill and the round. The keys scroll the results as soon as they open, and after the last round neither Enter nor Space starts a new contest until you Tab to a button. A hill's number decides its size, its pockets, its weather and the rivals' form, so a link such as `?hill=7` gives a friend the same contest. The browser keeps your longest jump on each hill, not counting falls or practice. A saved best that's damaged or out of range is passed over alone. A reload starts a single contest again.
 
 ## The rules
 
@@ -29,6 +29,15 @@ A practice jump doesn't count, and has a coach's ring to follow. Escape pauses. 
 - No cue touches a button, in a window of 320 pixels or wider. In the air, a rival's name that would be within reach of the ribbons is moved ahead of them, with a thin line to its light.
 - A flight's account starts with its spring, which is marked at the lip. That's worth the recorded distance that the trial jumper would reach with the same spring, or with none, less the trial's. The trial jumper springs in the same hundredth of a second, so the pose can't change that figure. A spring that's worth nothing has no line.
 - All the rest is the pose's. The chart asks, at each point of a flight, where it would have landed if the trial jumper had taken over there, with this jumper's spring. A gain or a loss is a change in that answer. It runs until its cause changes, or the answer turns back by a meter, and is marked where half of it had been made.
+
+## Starting over
+
+In a single contest, "Start over" is in the pause dialog, on the results of rounds 1 and 2, and in the briefings of rounds 2 and 3. It never has the focus as a screen opens.
+
+- It opens the very contest that the hill's own link does, with the focus on "Jump" and that link in the address. The page doesn't reload, and the sound stays on or off.
+- If you've landed a jump in this contest, even a fall but not a practice, it asks first, with the focus on "Keep going". Declining, or Escape, leaves you where you were, and a paused jump stays paused at its spot.
+- It never loses or shortens a best, and a flight that hasn't landed sets none.
+- **A tour has no "Start over",** since you get one jump a round there, and a landed jump stands.
 
 ## The tour
 
