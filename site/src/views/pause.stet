@@ -1,5 +1,6 @@
 import widgets/dialog
 import ../game
+import ../rules/contest { Contest, round_count }
 import ./briefing { HowToFly }
 
 // The Escape that opened this may still be held, so only a fresh press closes it.
@@ -10,7 +11,10 @@ pub view Paused() {
     on.keydown.escape={if event.repeat { event.prevent_default() }}
   >
     <div class="stack">
-      <h2>"Paused"</h2>
+      <hgroup>
+        <h2>"Paused"</h2>
+        <p>{whereabouts(game.competition, game.is_practice)}</p>
+      </hgroup>
       <HowToFly/>
       <div class="actions">
         <button class="primary" autofocus on.click={game.resume()}>"Fly on"</button>
@@ -20,4 +24,10 @@ pub view Paused() {
       </div>
     </div>
   </dialog.Dialog>
+}
+
+fn whereabouts(competition: Contest, is_practice: Bool) -> Text {
+  (name, number) = (competition.hill.name, competition.rounds.size)
+  if is_practice { return "{name}, practice for round {number}" }
+  "{name}, round {number} of {round_count}"
 }

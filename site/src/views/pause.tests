@@ -1,5 +1,7 @@
 import test_tabs { BrowserTab, css, wait }
-import ../helpers { open_game, point, text_of, wait_for_lip, wait_for_marks }
+import ../helpers {
+  briefing_after, open_game, open_saved, point, text_of, wait_for_lip, wait_for_marks,
+}
 
 with test_tabs
 
@@ -36,6 +38,28 @@ test "a practice can be ended from the pause, and the next jump isn't paused" {
   tab.click("End practice")
   tab.click("Jump")
   wait_for_lip(tab)
+}
+
+test "the pause names the hill and the round, and says if it's a practice" {
+  (button, place) = each(
+    ("Jump", "Silver Leap, round 1 of 3"),
+    ("Practice with a coach", "Silver Leap, practice for round 1"),
+  )
+
+  tab = open_game()
+  tab.click(button)
+  tab.click("Pause")
+  expect text_of(tab, "dialog hgroup > *") == "Paused | {place}"
+}
+
+test "a tour's pause names the hill that it has reached, after a reload too" {
+  set_time_limit(2m)
+  tab = open_saved(briefing_after(5))
+  tab.click("Jump")
+  tab.click("Pause")
+  expect text_of(tab, "dialog hgroup p") == "Lynx Hollow, round 3 of 3"
+  tab.reload()
+  expect text_of(tab, "dialog hgroup p") == "Lynx Hollow, round 3 of 3"
 }
 
 test "a jump stays paused when Escape is held long enough to repeat" {
