@@ -139,6 +139,24 @@ pub fn start_contest(number: HillNumber) {
   show_briefing()
 }
 
+// Begins the single contest again. It asks first if that would throw away a jump that counted.
+pub action start_over() {
+  skip if running
+
+  if @single.rounds[0].is_over() and not await agrees_to_start_over() { return }
+  start_contest(@single.hill.number)
+}
+
+fn agrees_to_start_over() -> Bool {
+  await dialog.confirm(
+    "Start {@single.hill.name} over?",
+    detail: "You'll be back in round 1, with no points. Your bests stay.",
+    accept: "Start over",
+    decline: "Keep going",
+    is_destructive: true,
+  )
+}
+
 pub fn start_on_another_hill() {
   start_contest(
     (@competition.hill.number + Random.below(last_hill_number - 1)) % last_hill_number + 1

@@ -91,3 +91,13 @@ pub fn wait_for_meters(tab: BrowserTab, meters: F64) {
     () => (text_of(tab, ".odometer").cut(' ').0.to_float() else 0.0) >= meters,
   )
 }
+
+// The window has to be 320 pixels wide.
+pub fn expect_to_fit(tab: BrowserTab, panel: Str) {
+  expect tab.count(css(panel)) == 1 and not tab.overflows_horizontally(css(panel))
+  edges = tab.bounding_box(css(panel))
+  expect edges.x >= 0.0 and edges.x + edges.width <= 320.0
+  for box in tab.bounding_boxes(css("{panel} :is(button, li, dd, table, .winner)")) {
+    expect box.x >= edges.x and box.x + box.width <= edges.x + edges.width
+  }
+}

@@ -2,6 +2,7 @@ import widgets/dialog
 import ../game
 import ../rules/contest { Contest, round_count }
 import ./briefing { HowToFly }
+import ./start_over { StartOver }
 
 // The Escape that opened this may still be held, so only a fresh press closes it.
 pub view Paused() {
@@ -21,6 +22,7 @@ pub view Paused() {
         if game.is_practice {
           <button on.click={game.show_briefing()}>"End practice"</button>
         }
+        <StartOver/>
       </div>
     </div>
   </dialog.Dialog>

@@ -21,7 +21,7 @@ test "a pause holds the flight still, lets go of the keys, and leaves the jump a
   expect text_of(tab, ".marks h2") == "82.0 m · Two-footed"
 }
 
-test "leaving the tab pauses a jump, and a jump that counts can't be abandoned" {
+test "leaving the tab pauses a jump, and a jump that counts can't be ended as a practice can" {
   tab = open_game()
   tab.click("Jump")
   tab.hide()

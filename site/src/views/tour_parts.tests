@@ -1,6 +1,6 @@
 import test_tabs { BrowserTab, css, wait }
 import ../helpers {
-  briefing_after, open_saved, play_round, progress_after, text_of, wait_for_marks,
+  briefing_after, expect_to_fit, open_saved, play_round, progress_after, text_of, wait_for_marks,
 }
 import ../rules/hill { Hill }
 import ../rules/jury { trial_pilot }
@@ -52,15 +52,6 @@ test "no earlier briefing says what wins the tour" {
   set_time_limit(2m)
   tab = open_saved(briefing_after(each(8, 10), flier: trial_pilot))
   expect tab.is_visible("Jump") and tab.count(css(".target")) == 0
-}
-
-fn expect_to_fit(tab: BrowserTab, panel: Str) {
-  expect tab.count(css(panel)) == 1 and not tab.overflows_horizontally(css(panel))
-  edges = tab.bounding_box(css(panel))
-  expect edges.x >= 0.0 and edges.x + edges.width <= 320.0
-  for box in tab.bounding_boxes(css("{panel} :is(button, li, dd, table, .winner)")) {
-    expect box.x >= edges.x and box.x + box.width <= edges.x + edges.width
-  }
 }
 
 test "each screen of a tour fits 320 pixels" {

@@ -1,0 +1,131 @@
+import test_tabs { BrowserTab, css, wait }
+import ../helpers {
+  briefing_after, expect_to_fit, open_game, open_saved, play_round, point, text_of, wait_for_marks,
+  wait_for_meters,
+}
+
+with test_tabs
+
+const first_facts = "1 of 3 | 13 | 0.1 m/s ahead | 129.0 m"
+
+fn agree(tab: BrowserTab) {
+  expect tab.is_focused("Keep going")
+  tab.press("tab")
+  tab.press("enter")
+}
+
+fn expect_first_briefing(tab: BrowserTab, facts: Str) {
+  expect text_of(tab, ".facts dd").starts_with(facts) and tab.is_focused("Jump")
+  expect tab.count(css("dialog")) == 0 and not tab.is_visible("Start over")
+}
+
+// The distance and the landing, and then the points.
+fn marks_on_landing(tab: BrowserTab) -> Text {
+  wait_for_marks(tab)
+  text_of(tab, ".marks h2, .marks dl > :last-child dd")
+}
+
+test "before any jump has landed it asks nothing, and the flight sets no best" {
+  set_time_limit(2m)
+  tab = open_game(address: "/?hill=1")
+  expect_first_briefing(tab, first_facts)
+  tab.click("Jump")
+  wait_for_meters(tab, 40.0)
+  tab.press("escape")
+  expect tab.is_visible("Silver Leap, round 1 of 3") and tab.is_focused("Fly on")
+  tab.click("Start over")
+  expect_first_briefing(tab, first_facts)
+  expect text_of(tab, "hgroup p") == "K 130 m" and tab.stored(:local, "records") is none
+  tab.press("enter")
+  expect text_of(tab, ".odometer") == "0 km/h"
+  expect marks_on_landing(tab) == "82.0 m · Two-footed | 130.2"
+}
+
+test "declining leaves a paused jump at its spot, and it flies on as an unbroken one" {
+  set_time_limit(2m)
+  tab = open_game(address: "/?hill=1")
+  play_round(tab)
+  tab.click("Next round")
+  tab.click("Jump")
+  wait_for_meters(tab, 40.0)
+  tab.press("escape")
+  spot = text_of(tab, ".odometer, .gauge strong")
+
+  // A key that's held long enough to repeat mustn't go on to close the pause.
+  for (key, repeats) in [("escape", 0), ("escape", 3), ("enter", 0), ("escape", 0)] {
+    tab.click("Start over")
+    expect tab.is_focused("Keep going")
+    tab.key_down(key)
+    for _ in 0..repeats { tab.key_repeat(key) }
+    tab.key_up(key)
+    wait(2s)
+    expect tab.is_visible("Silver Leap, round 2 of 3") and not tab.is_visible("Keep going")
+    expect text_of(tab, ".odometer, .gauge strong") == spot
+  }
+
+  tab.click("Fly on")
+  expect marks_on_landing(tab) == "80.5 m · Two-footed | 129.0"
+}
+
+test "starting over from a practice keeps the best, and the next jump counts" {
+  set_time_limit(2m)
+  tab = open_game(address: "/?hill=2")
+  play_round(tab)
+  expect text_of(tab, "tbody tr:last-child") == "6 You 62.5 m 111.9 111.9"
+  tab.click("Next round")
+  tab.click("Practice with a coach")
+  tab.click("Pause")
+  expect tab.is_visible("Lynx Hollow, practice for round 2")
+  tab.click("End practice")
+  expect text_of(tab, ".facts dd").starts_with("2 of 3 | ")
+  tab.click("Practice with a coach")
+  tab.click("Pause")
+  tab.click("Start over")
+  agree(tab)
+  expect_first_briefing(tab, "1 of 3 | 12 | ")
+  expect text_of(tab, "hgroup p") == "K 100 m · your best 62.5 m"
+  tab.click("Jump")
+  tab.click("Pause")
+  expect tab.is_visible("Lynx Hollow, round 1 of 3") and not tab.is_visible("End practice")
+  tab.click("Fly on")
+  wait_for_marks(tab)
+  tab.click("See the standings")
+  expect text_of(tab, "tbody tr:last-child") == "6 You 62.5 m 111.9 111.9"
+}
+
+test "a practice that has landed isn't asked about" {
+  set_time_limit(2m)
+  tab = open_game()
+  tab.click("Practice with a coach")
+  wait_for_marks(tab)
+  tab.click("Practice again")
+  tab.click("Pause")
+  tab.resize(320, 640)
+  expect_to_fit(tab, "dialog")
+  tab.click("Start over")
+  expect_first_briefing(tab, first_facts)
+}
+
+test "the pose and the spring of a dropped jump aren't carried into the next" {
+  set_time_limit(2m)
+  tab = open_game()
+  tab.click("Jump")
+  point(tab, 0.7, 0.55)
+  wait_for_meters(tab, 0.0)
+  tab.key_down("right")
+  tab.press("space")
+  tab.press("escape")
+  tab.press("tab")
+  tab.press("enter")
+  expect_first_briefing(tab, first_facts)
+  tab.press("enter")
+  expect marks_on_landing(tab) == "82.0 m · Two-footed | 130.2"
+}
+
+test "a tour's pause has no Start over" {
+  set_time_limit(2m)
+  tab = open_saved(briefing_after(each(0, 1)))
+  tab.click(each("Jump", "Practice with a coach"))
+  tab.click("Pause")
+  expect tab.is_visible("Fly on") and not tab.is_visible("Start over")
+}
