@@ -52,7 +52,8 @@ view Page() {
   <main class="dark" on.keydown={press(event)} on.keyup={controls.release(event.key)}>
     <Stage/>
     match game.phase {
-      :briefing => <Briefing key={game.tour is none}/>
+      // One briefing can lead straight to another, which has to open afresh, at "Jump".
+      :briefing => <Briefing key={(game.tour is none, game.competition.rounds.size)}/>
       :jumping => <Jumping/>
       :results => <Results/>
       :tour_table => if game.tour is some(circuit) { <TourTable circuit={circuit}/> }

@@ -6,6 +6,7 @@ import ../records
 import ../rules/contest { round_count }
 import ../rules/hill { last_hill_number, read_hill_number }
 import ../rules/round { Round }
+import ./start_over { StartOver }
 import ./tour_parts { Itinerary, TourExits, TourOffer, TourTarget }
 
 pub view Briefing() {
@@ -39,7 +40,13 @@ pub view Briefing() {
       <button class="primary" autofocus on.click={game.start_jump()}>"Jump"</button>
       <button on.click={game.start_jump(as_practice: true)}>"Practice with a coach"</button>
     </div>
-    if game.tour is not none { <TourExits/> } else if @can_choose { <TourOffer/> }
+    if game.tour is not none {
+      <TourExits/>
+    } else if @can_choose {
+      <TourOffer/>
+    } else {
+      <div class="actions"><StartOver/></div>
+    }
     <HowToFly/>
   </section>
 }

@@ -4,6 +4,7 @@ import ../rules/contest { Contest }
 import ../rules/scoring { place_label }
 import ./flights { Flights }
 import ./standings { Standings }
+import ./start_over { StartOver }
 import ./tour_parts { TourExits }
 
 pub view Results() {
@@ -18,6 +19,7 @@ pub view Results() {
         <button class="primary" autofocus on.click={game.move_on()}>
           if game.competition.is_over() { "See the tour's table" } else { "Next round" }
         </button>
+        <StartOver/>
       }
     </div>
     if game.tour is some(circuit) and not circuit.is_over() { <TourExits/> }

@@ -1,7 +1,7 @@
 import test_tabs { BrowserTab, css, wait }
 import ../helpers {
-  briefing_after, expect_to_fit, open_game, open_saved, play_round, point, text_of, wait_for_marks,
-  wait_for_meters,
+  briefing_after, expect_to_fit, open_game, open_saved, play_round, point, progress_after, text_of,
+  wait_for_marks, wait_for_meters,
 }
 
 with test_tabs
@@ -128,4 +128,131 @@ test "a tour's pause has no Start over" {
   tab.click(each("Jump", "Practice with a coach"))
   tab.click("Pause")
   expect tab.is_visible("Fly on") and not tab.is_visible("Start over")
+}
+
+test "a round's results ask first, and the same jump again is no new best" {
+  set_time_limit(2m)
+  tab = open_game(address: "/?hill=1")
+  play_round(tab)
+  bests = tab.stored(:local, "records")
+  expect tab.is_focused("Next round")
+  for key in ["enter", "escape"] {
+    tab.click("Start over")
+    expect tab.is_focused("Keep going")
+    tab.press(key)
+    expect tab.count(css("dialog")) == 0
+    expect text_of(tab, "tbody tr:last-child") == "6 You 82.0 m 130.2 130.2"
+  }
+
+  tab.click("Start over")
+  agree(tab)
+  expect_first_briefing(tab, first_facts)
+  expect text_of(tab, "hgroup p") == "K 130 m · your best 82.0 m"
+  expect tab.stored(:local, "records") == bests
+
+  // The jump that was thrown away isn't asked about again.
+  tab.click("Jump")
+  tab.click("Pause")
+  tab.click("Start over")
+  expect_first_briefing(tab, first_facts)
+  tab.click("Jump")
+  expect marks_on_landing(tab) == "82.0 m · Two-footed | 130.2"
+  expect not tab.is_visible("Your best on this hill")
+  tab.click("See the standings")
+  expect text_of(tab, "tbody tr:last-child") == "6 You 82.0 m 130.2 130.2"
+}
+
+test "from the third briefing, the whole contest is again the one that the link opens" {
+  set_time_limit(3m)
+  tab = open_game(address: "/?hill=1")
+  ruling = text_of(tab, ".ruling")
+  for _ in 0..2 {
+    play_round(tab)
+    expect tab.is_visible("Start over") and tab.is_focused("Next round")
+    tab.press("enter")
+    expect tab.is_visible("Start over") and tab.is_focused("Jump")
+  }
+
+  expect text_of(tab, ".facts dd").starts_with("3 of 3 | 11 | ")
+  tab.click("Start over")
+  agree(tab)
+  expect_first_briefing(tab, first_facts)
+  expect text_of(tab, ".ruling") == ruling
+  for _ in 0..2 {
+    play_round(tab)
+    tab.click("Next round")
+  }
+
+  play_round(tab)
+  expect tab.texts(css("tbody tr")) == [
+    "1 Ingrid 132.0 m 188.0 131.0 m 191.0 133.5 m 193.5 572.5",
+    "2 Oskar 128.5 m 188.5 126.5 m 185.0 128.5 m 187.9 561.4",
+    "3 Kenji 128.0 m 186.8 128.5 m 182.7 126.5 m 183.5 553.0",
+    "4 Mateja 120.5 m 176.5 114.0 m 170.0 119.5 m 179.5 526.0",
+    "5 Tuuli 106.5 m 166.5 101.5 m 161.5 103.0 m 163.0 491.0",
+    "6 You 82.0 m 130.2 80.5 m 129.0 79.0 m 127.2 386.4",
+  ]
+
+  expect text_of(tab, "[role=tab]") == "Round 1 | Round 2 | Round 3"
+  expect text_of(tab, ".actions button") == "Play again | Another hill"
+}
+
+test "it works by keyboard at 320 pixels, and keeps the address and the sound" {
+  set_time_limit(2m)
+  tab = open_game(address: "/?hill=9998")
+  tab.resize(320, 640)
+  tab.click("Sound")
+  play_round(tab)
+  expect_to_fit(tab, ".results")
+  tab.press("tab")
+  expect tab.is_focused("Start over")
+  tab.press("shift+tab")
+  tab.press("enter")
+  expect_to_fit(tab, ".briefing")
+  for _ in 0..2 { tab.press("tab") }
+  tab.press("enter")
+  expect tab.is_visible("Start Juniper Brow over?")
+  expect_to_fit(tab, "dialog")
+  tab.press("escape")
+  expect text_of(tab, ".facts dd").starts_with("2 of 3 | ") and tab.is_focused("Start over")
+  tab.press("space")
+  agree(tab)
+  expect_first_briefing(tab, "1 of 3 | ")
+  expect_to_fit(tab, ".briefing")
+  expect text_of(tab, "h2") == "Juniper Brow" and tab.address() == "/?hill=9998"
+  expect tab.attribute("Sound", "aria-pressed") == "true"
+}
+
+test "a fall is a landed jump, and is asked about" {
+  set_time_limit(2m)
+  tab = open_game()
+  tab.click("Jump")
+  point(tab, 0.99, 0.99)
+  expect marks_on_landing(tab).contains("Fall")
+  tab.click("See the standings")
+  tab.click("Start over")
+  expect tab.is_focused("Keep going")
+}
+
+test "a tour's results and briefings have no Start over" {
+  set_time_limit(2m)
+  tab = open_saved(progress_after(1, 1))
+  expect tab.is_visible("Next round") and not tab.is_visible("Start over")
+  tab.click("Next round")
+  expect tab.is_visible("Jump") and not tab.is_visible("Start over")
+}
+
+test "starting over leaves a saved tour alone, and a best that another tab sets meanwhile" {
+  set_time_limit(2m)
+  mine = briefing_after(4)
+  tab = open_saved(mine, address: "/?hill=1")
+  play_round(tab)
+  tab.click("Start over")
+  tab.store(:local, "records", `{"half_meters_by_hill":[[1,248]]}`)
+  agree(tab)
+  expect_first_briefing(tab, first_facts)
+  expect text_of(tab, "hgroup p") == "K 130 m · your best 124.0 m"
+  expect tab.stored(:local, "tour") == mine.tour_text()
+  tab.click("Continue the tour")
+  expect text_of(tab, "h2") == "Lynx Hollow" and text_of(tab, ".facts dd").starts_with("2 of 3 | ")
 }
