@@ -61,7 +61,7 @@ Tour N is hill N and the next three, with hill 1 following 9999. A single contes
 
 ## What's proved
 
-These are claims in site/src/rules/, apart from those on best jumps and on keeping a tour, which are in records.stet, progress.stet, tally.stet and app.stet. They cover the calls that return: that every flight comes down is only tested.
+These are claims in site/src/rules/, apart from those on best jumps, on starting over and on keeping a tour, which are in records.stet, game.stet, progress.stet, tally.stet and app.stet. They cover the calls that return: that every flight comes down is only tested.
 
 **The gate**
 - The jury lowers the gate only from one whose trial went past the K point. It stops at a gate whose trial didn't, or at the lowest. How far a trial flies is only tested.
@@ -90,6 +90,11 @@ These are claims in site/src/rules/, apart from those on best jumps and on keepi
 - A jump becomes a hill's best just when it's no fall, and is longer than the best so far. It changes no other hill's, so no jump loses or shortens a best. Saving the bests in the browser, and reading them back, are only tested.
 - The page offers as a best only the marks of a jump that the contest has counted, under that jump's own hill. So a practice can't set one. This rests on Stet's experimental model of pages. That every counted jump is offered is only tested.
 
+**Starting over**
+- It never reaches the browser's storage, so it can't lose or shorten a saved best, or change a saved tour.
+- It throws a contest away only after a yes to a question, or after finding that none of the player's jumps has counted. This rests on Stet's experimental model of pages. That it looks at the right contest, and doesn't ask needlessly, are only tested.
+- That it gives the contest that the hill's link opens is only tested, though both build it the same way. So is that a tour never offers it.
+
 **The tour**
 - Its contests are on hill N and the next three, with hill 1 following 9999, and none begins before the last is over. Each is a contest like any other, so all of the above holds for it, from the opening gate.
 - It takes the player's jump just when that's finished, has the round's conditions, and is their first in the round. Neither that nor moving on changes an earlier round or hill. It's over just when all four contests are.
@@ -116,6 +121,7 @@ These are claims in site/src/rules/, apart from those on best jumps and on keepi
 - The hills and their pockets, and that each rival's jump is flown in their own way.
 - The parts that are named above. Generated wild flights are measured with a second tape, scored by a second scorekeeper, have their springs repeated by a second trial jumper, and are laid out on the chart.
 - What the page shows and does. Page tests play with a mouse, a finger and the keys. They read back the briefing, the marks, the accounts and the standings, scroll by key, measure the cues against the buttons, and sample the pixels of the hill and the chart. One plays a whole contest to a shared place and a shared win.
+- Starting over. Page tests do it from a paused jump, a practice, the results and a briefing, decline it by Enter and by a held Escape, fly a whole contest afterward, and do it by keyboard at 320 pixels.
 - Putting a tour down. Generated flights are saved at any tick and read back, and saves are cut short at every byte. Page tests fly a whole tour by keyboard, reload on the inrun, in the air and at the landing, race two tabs, fill the storage, and measure each screen at 320 pixels.
 - That saving doesn't make a flight stutter. A test checks that a save in midair writes only that jump, about twice a second. Timed by hand in Chromium, on the largest hills with the pointer never still, a frame that saved took about 4 ms, and the whole tour was 520 KB and took a quarter of a second to read.
 - That the ribbons stay within their reach, and the rivals' names outside it.

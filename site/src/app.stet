@@ -29,6 +29,11 @@ claim before records.offer(number, offered) {
 // A tour is never given up without asking.
 claim before touring.give_up() { dialog.confirm returned true }
 
+// Starting over asks first, unless no jump has counted.
+claim before game.discard_contest() {
+  dialog.confirm returned true or Contest.has_counted_jump returned false
+}
+
 // A tab saves the tour only after finding that it isn't behind.
 claim before tour_store.save(_) { tour_store.is_current() returned true }
 

@@ -143,9 +143,14 @@ pub fn start_contest(number: HillNumber) {
 pub action start_over() {
   skip if running
 
-  if @single.rounds[0].is_over() and not await agrees_to_start_over() { return }
-  start_contest(@single.hill.number)
+  // It never reaches what's saved, so it can't lose a best or change a tour.
+  claim never uses Storage
+
+  if @single.has_counted_jump() and not await agrees_to_start_over() { return }
+  discard_contest()
 }
+
+fn discard_contest() { start_contest(@single.hill.number) }
 
 fn agrees_to_start_over() -> Bool {
   await dialog.confirm(

@@ -39,6 +39,15 @@ pub fn Contest.is_over(self) -> Bool {
   @rounds.size == round_count and @current().is_over()
 }
 
+pub fn Contest.has_counted_jump(self) -> Bool {
+  claim result == any held in @rounds { held.outcome_of(:you) is not none }
+
+  // Without one, the player has no round and no points to lose.
+  claim result or (@rounds.size == 1 and @total_of(:you) == 0)
+
+  @rounds[0].is_over()
+}
+
 pub fn Contest.record(edit self, flown: Jump) -> Bool {
   spec last = old @rounds.size - 1
   spec held = old @rounds[last]
