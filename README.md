@@ -61,51 +61,56 @@ Tour N is hill N and the next three, with hill 1 following 9999. A single contes
 
 ## What's proved
 
-These are claims in site/src/rules/, apart from those on best jumps, on starting over and on keeping a tour, which are in records.stet, game.stet, progress.stet, tally.stet and app.stet. They cover the calls that return: that every flight comes down is only tested.
+The claims are in site/src/rules/, and in records.stet, game.stet, progress.stet, tally.stet and app.stet. They have three limits:
+- That every flight comes down is only tested. The proofs say what's true once it has.
+- That the screens show these answers, and that each button runs the right code, are only tested.
+- The rules marked † rest on Stet's experimental model of pages.
 
 **The gate**
 - The jury lowers the gate only from one whose trial went past the K point. It stops at a gate whose trial didn't, or at the lowest. How far a trial flies is only tested.
 - A round uses the gate that the jury chose. The first round starts from the opening gate, and each later one from the gate that the last one used. So the gate never goes up during a contest, and nothing but a trial brings it down.
-- The first gate and the two trials that a round keeps are those that the jury ruled on. That the briefing reports and replays them is only tested.
+- The first gate and the two trials that a round keeps are those that the jury ruled on.
 
 **A jump**
 - Every jump that a round holds, and its trial, has that round's gate and wind, and each tick of a jump is flown in the conditions that it began in. The hill and the round alone decide the wind.
 - A jump starts at the gate, gets its outcome at its first tick on the snow, and never changes after that. It ends on the surface, and never under it. Its distance is the one measured there, which up to a kilometer is recorded as its whole half meters, rounded down. Finding where a flight meets the snow, and measuring along it, are only tested.
 - A jump's points follow from its distance, its landing and its wobbles, by the figures above. With the same style, a longer jump earns more. What counts as a wobble, a two-footed landing or a fall is only tested.
-- The lines of a jump's points add up to its points. The first two are the distance and the 60, and each of the others takes something off. Their names, how the deductions are split, and that the page shows the right jump's are only tested.
+- The lines of a jump's points add up to its points. The first two are the distance and the 60, and each of the others takes something off. Their names, and how the deductions are split, are only tested.
 
 **The contest**
 - It takes the player's jump just when that's finished, has the round's conditions, and is their first in the round. The points go to the player's total alone, and a refused jump changes nothing.
 - It moves on to another round just when the player has jumped and there's one left. Neither that nor a jump changes an earlier round. It's over just when all three rounds are.
 - A total counts each of the jumper's own jumps once.
 - The standings list each jumper once, best first. Two jumpers share a place just when their totals are equal, and a place is one more than the number of higher totals.
-- The distance to lead is the shortest that, with full marks for style, would put the player ahead of every rival. It's in reach just when it's no more than a quarter past the K point. That the briefing and the hill go by this is only tested.
+- The distance to lead is the shortest that, with full marks for style, would put the player ahead of every rival. It's in reach just when it's no more than a quarter past the K point.
 
 **The chart**
 - However a jump is flown, its account opens at the trial's distance and closes at the recorded one, and its gains and losses add up to the difference, the spring's included.
-- The spring has one line, which is the first and ends at the lip, unless it's worth nothing. Its worth is what a stand-in gains on the trial, and the stand-in is told nothing of the flight but where it sprang.
-- Only tested: that the stand-in is the trial jumper and springs in the same instant, that the pose's lines hold nothing of the spring, where each line is marked, what it's called, and whose flight the chart shows it under.
+- The spring has one line, which is the first and ends at the lip, unless it's worth nothing. Its worth is what a computer stand-in gains on the trial, knowing nothing of the flight but where it sprang. That the stand-in is the trial jumper, and springs in the same instant, is only tested.
+- Of the pose's lines, only their sum is proved. What each is worth, what it's called and where it's marked are only tested.
 
 **Best jumps**
 - A jump becomes a hill's best just when it's no fall, and is longer than the best so far. It changes no other hill's, so no jump loses or shortens a best. Saving the bests in the browser, and reading them back, are only tested.
-- The page offers as a best only the marks of a jump that the contest has counted, under that jump's own hill. So a practice can't set one. This rests on Stet's experimental model of pages. That every counted jump is offered is only tested.
+- Only a jump that a contest has counted can become a best, and only on its own hill.† That a practice is never counted, and that every counted jump is tried as a best, are only tested.
 
 **Starting over**
 - It never reaches the browser's storage, so it can't lose or shorten a saved best, or change a saved tour.
-- It throws a contest away only after a yes to a question, or after finding that none of the player's jumps has counted. This rests on Stet's experimental model of pages. That it looks at the right contest, and doesn't ask needlessly, are only tested.
-- That it gives the contest that the hill's link opens is only tested, though both build it the same way. So is that a tour never offers it.
+- It throws a contest away only after a yes to a question, or after finding that none of the player's jumps has counted.† That it looks at the right contest, and doesn't ask needlessly, are only tested.
+- Only tested: that it gives the contest that the hill's link opens, and that a tour never offers it.
 
 **The tour**
-- Its contests are on hill N and the next three, with hill 1 following 9999, and none begins before the last is over. Each is a contest like any other, so all of the above holds for it, from the opening gate.
+- Its contests are on hill N and the next three, with hill 1 following 9999, and none begins before the last is over. Each is a contest like any other, so the proofs on the gate, a jump, the contest and the chart hold for it too.
 - It takes the player's jump just when that's finished, has the round's conditions, and is their first in the round. Neither that nor moving on changes an earlier round or hill. It's over just when all four contests are.
 - A hill gives 100, 80, 60, 50, 45 or 40 points by place. Equal scores on it get equal points, and a higher score gets more.
 - A tour total is the sum of that jumper's points for the finished hills. The table lists each jumper once, best first, and two share a place just when their totals are equal. The tour is won just when it's over and nobody has more than the player.
-- The distance to win the tour is given just in its last round. It's the shortest clean jump that wins, and any longer one wins too. It's "Any jump" only if 0.0 m wins, and "Out of reach" only if nothing up to a quarter past the K point does. A clean last jump then wins the tour just as was reckoned. That the briefing and the hill go by this is only tested.
+- The distance to win the tour is given just in its last round. It's the shortest clean jump that wins, and any longer one wins too. It's "Any jump" only if 0.0 m wins, and "Out of reach" only if nothing up to a quarter past the K point does. A clean last jump then wins the tour just as was reckoned.
 
 **Keeping a tour**
-- Saving the place in a jump changes no result, and is refused once the round has its jump. A saved jump that's flown again has the round's gate and wind, and the points that it was saved with, or else it's refused. That it comes back the same in every other way, and that none is lost, are only tested.
-- A tour's id is counted once, and counting it changes no other's. That each tour has an id of its own, is counted when it's finished, and that the count is saved are only tested.
-- The page gives up a tour only after a yes to a question, and saves one only after finding that it isn't behind. These rest on Stet's experimental model of pages. How it finds that out, and that it does so just before each save, are only tested. A browser has no lock on its storage, so of two tabs that save within a few milliseconds, one finds out just afterward.
+- Saving in the middle of a jump changes no result, and a round that has its jump takes no other.
+- A saved jump is read back with the round's gate and wind and the points that it was saved with, or else it's refused. **That a reload or a second tab never loses, changes or repeats a jump is only tested.**
+- Counting the same tour again changes nothing, and counting one changes no other's result. Only tested: that tours are told apart, that each is counted as it ends and rightly as won or not, and that the count is saved.
+- A tour is given up only after a yes to a question.†
+- A tab saves the tour only after finding that it isn't behind.† How it finds that out, and that it does so just before each save, are only tested. If two tabs save within a few milliseconds, one finds out just afterward.
 
 ## What's checked as it runs
 
