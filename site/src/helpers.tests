@@ -84,6 +84,18 @@ pub fn briefing_after(jumps: Int, flier: Pilot? = none) -> Progress {
   kept
 }
 
+// The same round, with an untouched jump that's a tick short of the snow.
+pub fn about_to_land_after(jumps: Int) -> Progress {
+  var kept = briefing_after(jumps)
+  given = kept.tour.current().current().conditions
+  var moves = moves_of(none, given)
+  moves.all[0].ticks -= 1
+  moves.points = none
+  attempt = Attempt { moves, pointer: aim.takeoff, wants_spring: false, owed: 0.0 }
+  expect kept.note(attempt, moves.replay(given) else panic("the moves are sound"))
+  kept
+}
+
 pub fn wait_for_meters(tab: BrowserTab, meters: F64) {
   wait_for_lip(tab)
   expect becomes_true(

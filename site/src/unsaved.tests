@@ -1,5 +1,9 @@
+import json
 import test_tabs { BrowserTab, css, wait }
-import ./helpers { briefing_after, open_game, open_saved, play_round, text_of, wait_for_marks }
+import ./helpers {
+  about_to_land_after, briefing_after, open_game, open_saved, play_round, point, text_of,
+  wait_for_marks,
+}
 
 with test_tabs
 
@@ -74,4 +78,74 @@ test "a tour that couldn't be counted is counted later, beside one that another 
   expect text_of(tab, ".tally") == "2 tours finished · 1 won" and not has_notice(tab)
   tab.reload()
   expect text_of(tab, ".tally") == "2 tours finished · 1 won"
+}
+
+// The times by which a tab has to have saved what it holds.
+type Occasion =
+  | starting_jump
+  | starting_practice
+  | landing_fall
+  | landing_practice
+  | starting_tour
+  | saving_in_midair
+
+// Goes from a single contest's briefing to the occasion, and makes room just before it.
+fn reach(tab: BrowserTab, occasion: Occasion, make_room: fn()) {
+  if occasion == :saving_in_midair { tab.click("Start a tour") }
+  if occasion is :starting_jump | :starting_practice | :starting_tour { make_room() }
+  tab.click(match occasion {
+    :starting_jump | :landing_fall | :saving_in_midair => "Jump"
+    :starting_practice | :landing_practice => "Practice with a coach"
+    :starting_tour => "Start a tour"
+  })
+
+  if occasion is :landing_fall | :landing_practice | :saving_in_midair {
+    expect has_notice(tab)
+    make_room()
+    point(tab, 0.99, 0.99)
+    if occasion == :saving_in_midair { wait(1s) } else { wait_for_marks(tab) }
+  }
+}
+
+fn saved_bests(tab: BrowserTab) -> List<(Int, Int)> {
+  text = tab.stored(:local, "records") else return []
+  json.decode<Map<Text, List<(Int, Int)>>>(text).values()[0].sorted()
+}
+
+fn counted_tours(tab: BrowserTab) -> Int {
+  text = tab.stored(:local, "finished tours") else return 0
+  json.decode<Map<Text, Map<Text, Bool>>>(text).values()[0].size
+}
+
+test "once there's room, each occasion saves all that a tab holds, and all that another has saved" {
+  set_time_limit(4m)
+  (occasion, other_tab_gains) = (each(Occasion.all), each(-1, 1))
+
+  // A tour's last jump, on hill 4, leaves the tab holding both a best and a count.
+  tab = open_saved(about_to_land_after(11))
+  tab.set_storage_full(true)
+  tab.click("Fly on")
+  wait_for_marks(tab)
+  meters = text_of(tab, ".marks dl > :first-child dd").to_float() else panic("it's a number")
+  held = (meters * 2.0).to_int_clamped()
+  tab.click("See the standings")
+  tab.click("See the tour's table")
+  tab.click("Single contests")
+
+  // This tab misses the other's second best, as one that's frozen does.
+  other = held + other_tab_gains
+  reach(tab, occasion, () => {
+    tab.set_storage_full(false)
+    tab.store(:local, "records", `{"half_meters_by_hill":[[4,` + "{other}" + `]]}`)
+    tab.store(
+      :local,
+      "records",
+      `{"half_meters_by_hill":[[7,300],[4,` + "{other}" + `]]}`,
+      is_heard: false,
+    )
+    tab.store(:local, "finished tours", `{"is_won_by_tour":{"another":true}}`)
+  })
+
+  expect saved_bests(tab) == [(4, max(held, other)), (7, 300)]
+  expect counted_tours(tab) == 2 and not has_notice(tab)
 }
