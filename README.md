@@ -17,6 +17,8 @@ It's a web page written in Stet, whose pages are experimental. It has been tried
 
 A practice jump doesn't count, and has a coach's ring to follow. Escape pauses, and the dialog names the hill and the round. The keys scroll the results as soon as they open, and after the last round neither Enter nor Space starts a new contest until you Tab to a button. A hill's number decides its size, its pockets, its weather and the rivals' form, so a link such as `?hill=7` gives a friend the same contest. The browser keeps your longest jump on each hill, not counting falls or practice. A saved best that's damaged or out of range is passed over alone. A reload starts a single contest again.
 
+If the browser won't save a best, the page says so, and the tab holds it. Once there's room, the tab saves it when it next starts or lands a jump, even a practice, or saves the tour, and the notice goes. Where two tabs have a best for one hill, the longer stands. The count of tours is held and saved in the same way. **A tab that's closed or reloaded before then loses what it holds.**
+
 ## The rules
 
 - Before each round the jury sends down a careful trial jumper. While that lands past the hill's par distance, called its K point, the gate comes down a step and there's another trial. A round starts from the gate that the last one used.
@@ -91,6 +93,7 @@ The claims are in site/src/rules/, and in records.stet, game.stet, progress.stet
 
 **Best jumps**
 - A jump becomes a hill's best just when it's no fall, and is longer than the best so far. It changes no other hill's, so no jump loses or shortens a best. Saving the bests in the browser, and reading them back, are only tested.
+- Joining a tab's unsaved bests to those that are saved gives each hill the longer of the two, so neither tab's is lost or shortened. That the tab does so in time, and with what was saved last, is only tested. A browser has no lock on its storage, so if two tabs save within a few milliseconds, one's best can still be lost.
 - Only a jump that a contest has counted can become a best, and only on its own hill.† That a practice is never counted, and that every counted jump is tried as a best, are only tested.
 
 **Starting over**
@@ -128,6 +131,7 @@ The claims are in site/src/rules/, and in records.stet, game.stet, progress.stet
 - What the page shows and does. Page tests play with a mouse, a finger and the keys. They read back the briefing, the marks, the accounts and the standings, scroll by key, measure the cues against the buttons, and sample the pixels of the hill and the chart. One plays a whole contest to a shared place and a shared win.
 - Starting over. Page tests do it from a paused jump, a practice, the results and a briefing, decline it by Enter and by a held Escape, fly a whole contest afterward, and do it by keyboard at 320 pixels.
 - Putting a tour down. Generated flights are saved at any tick and read back, and saves are cut short at every byte. Page tests fly a whole tour by keyboard, reload on the inrun, in the air and at the landing, race two tabs, fill the storage, and measure each screen at 320 pixels.
+- Saving bests late. Page tests fill the storage, make room, and have another tab save a longer or a shorter best, before each kind of start, landing and save.
 - That saving doesn't make a flight stutter. A test checks that a save in midair writes only that jump, about twice a second. Timed by hand in Chromium, on the largest hills with the pointer never still, a frame that saved took about 4 ms, and the whole tour was 520 KB and took a quarter of a second to read.
 - That the ribbons stay within their reach, and the rivals' names outside it.
 - That the jump on the screen has the round's gate and wind, and that the marks shown are those that the round holds. These are the two `tested claim`s in game.stet, which every page test checks as it goes.
@@ -136,6 +140,6 @@ The tests run the sound and check how its pitch changes, but nobody has listened
 
 ## The code
 
-In site/src/, rules/ has the hill, the flight and the contest, and knows nothing of the page. picture/ draws on the canvases, views/ has the markup, and game.stet has the state. progress.stet turns a tour into text and back, tour_store.stet keeps that in the browser, and touring.stet is the only way to change it. A tour is saved as the controls of its jumps, so **a change to how jumps fly or score makes saved tours unreadable.**
+In site/src/, rules/ has the hill, the flight and the contest, and knows nothing of the page. picture/ draws on the canvases, views/ has the markup, and game.stet has the state. progress.stet turns a tour into text and back, tour_store.stet keeps that in the browser, and touring.stet is the only way to change it. unsaved.stet tries again to save the bests and the count. A tour is saved as the controls of its jumps, so **a change to how jumps fly or score makes saved tours unreadable.**
 
 The page uses Stet's look, data table, dialog, tabs, toasts, tooltips and icons. It leaves out two parts that might have fitted. widgets/shortcuts runs a command for each press, while flying needs keys that are held. extra/zoomable would only enlarge the chart's pixels, and the chart is redrawn to fit its space.

@@ -16,6 +16,7 @@ import ./rules/jury
 import ./rules/moves { Moves }
 import ./tour_store
 import ./touring
+import ./unsaved
 
 // A tab is `behind` from when another one saves the tour that it shows, until it has caught up.
 pub type Phase = briefing | jumping | results | tour_table | behind
@@ -109,6 +110,7 @@ fn hill_in_address() -> HillNumber? { read_hill_number(try router.query("hill"))
 fn trial_replay() -> Playback { Playback.from_lip(@competition.current().conditions) }
 
 pub fn start_jump(as_practice: Bool = false) {
+  unsaved.retry()
   @is_practice = as_practice
   @is_new_best = false
   controls.reset()
@@ -281,7 +283,11 @@ fn fly(seconds: F64) {
   if @shown.jump.past.size == ticks_before { return }
   @moves.add(control, @shown.jump.past.size - ticks_before, @shown.jump)
   @wants_spring = false
-  if @shown.has_landed() and not @is_practice { record_jump(@shown.jump) }
+  if not @shown.has_landed() { return }
+
+  // This comes first, so that the jump is held against any best that another tab has saved.
+  unsaved.retry()
+  if not @is_practice { record_jump(@shown.jump) }
 }
 
 // Only a tour's jump is saved, and not a practice. Returns false if this tab turns out to be

@@ -8,7 +8,9 @@ import ./rules/scoring { Outcome }
 data Records { half_meters_by_hill: Map<Int, HalfMeters> = Map() }
 Records is Json
 
-live saved = storage.slot("records", Records {}, from_text: read_records)
+const records_key = "records"
+
+live saved = storage.slot(records_key, Records {}, from_text: read_records)
 
 // Records as they're saved, with each best still unread.
 data Unread { half_meters_by_hill: List<json.RawJson> = [] }
@@ -36,6 +38,37 @@ pub fn best_on(number: HillNumber) -> Distance? {
 // Returns whether the jump is a new best.
 pub fn offer(number: HillNumber, outcome: Outcome) -> Bool {
   @saved.change(it => it.keep_if_best(number, outcome))
+}
+
+pub fn retry_save() {
+  if not @saved.has_failed { return }
+  var newest = read_records(Storage.get(:local, records_key) else "") else Records {}
+  newest.keep_longer(@saved.value)
+  @saved.set(newest)
+}
+
+fn Records.keep_longer(edit self, other: Records) {
+  spec before = old @half_meters_by_hill
+  claim every hill: Int {
+    @half_meters_by_hill.get(hill) == match (before.get(hill), other.half_meters_by_hill.get(hill)) {
+      (some(one), some(another)) => some(max(one, another))
+      (one, none) => one
+      (none, another) => another
+    }
+  }
+
+  // Neither tab's best is lost or shortened.
+  claim every hill, best in before {
+    @half_meters_by_hill.get(hill) is some(kept) and kept >= best
+  }
+
+  claim every hill, best in other.half_meters_by_hill {
+    @half_meters_by_hill.get(hill) is some(kept) and kept >= best
+  }
+
+  for hill, best in other.half_meters_by_hill {
+    @half_meters_by_hill[hill] = max(best, @half_meters_by_hill.get(hill) else 0)
+  }
 }
 
 // As on a real hill, a fall sets no record.

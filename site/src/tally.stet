@@ -6,18 +6,20 @@ import storage
 data Tally { is_won_by_tour: Map<Text, Bool> = Map() }
 Tally is Json
 
-live saved = storage.slot("finished tours", Tally {})
+const tally_key = "finished tours"
+
+live saved = storage.slot(tally_key, Tally {})
 
 pub live finished = @saved.value.is_won_by_tour.size
 pub live won = @saved.value.is_won_by_tour.count((_, is_won) => is_won)
 
 pub fn count(id: Str, is_won: Bool) { @saved.change(it => it.add(id, is_won)) }
 
-// A count that the browser refused is still held in this tab, and any change saves it.
 pub fn retry_save() {
-  if @saved.has_failed {
-    @saved.change(_ => {})
-  }
+  if not @saved.has_failed { return }
+  var newest = json.try_decode<Tally>(Storage.get(:local, tally_key) else "") else Tally {}
+  for id, is_won in @saved.value.is_won_by_tour { newest.add(id, is_won) }
+  @saved.set(newest)
 }
 
 fn Tally.add(edit self, id: Str, is_won: Bool) {

@@ -7,6 +7,7 @@ import ./rules/hill { HillNumber }
 import ./rules/jump { Jump }
 import ./tally
 import ./tour_store { Texts }
+import ./unsaved
 
 pub var kept: Progress? = none
 
@@ -75,9 +76,9 @@ pub fn move_on() -> Bool {
 fn save_all() {
   @tour_text = @kept?.tour_text()
   save()
-  tally.retry_save()
 }
 
 fn save() {
   tour_store.save(Texts { tour: @tour_text, jump: @kept?.jump_text(page.uuid()) })
+  unsaved.retry()
 }
