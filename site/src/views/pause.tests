@@ -1,4 +1,4 @@
-import test_tabs { BrowserTab, css, wait }
+import test_tabs { BrowserTab, css, role, wait }
 import ../helpers {
   briefing_after, open_game, open_saved, point, text_of, wait_for_lip, wait_for_marks,
 }
@@ -135,4 +135,22 @@ test "whenever the mouse can move the aim, each arrow key can too" {
     tab.key_up(key)
     expect aims_at(tab, x, y)
   }
+}
+
+test "one Escape pauses a tour's jump while the Sound button has the focus and its tooltip" {
+  set_time_limit(2m)
+  tab = open_game(address: "/?tour=1")
+  tab.press("enter")
+  wait_for_lip(tab)
+  tab.press("tab")
+  wait(600ms)
+  expect tab.is_focused(role(:button, "Sound")) and tab.texts(role(:tooltip)) == ["Sound"]
+  tab.press("escape")
+  expect tab.is_visible("Silver Leap, round 1 of 3")
+  held_at = text_of(tab, ".odometer")
+  wait(2s)
+  expect text_of(tab, ".odometer") == held_at
+  tab.click("Fly on")
+  wait_for_marks(tab)
+  expect text_of(tab, ".marks dd") == "82.0 | 48.2 | 130.2"
 }
