@@ -1,6 +1,7 @@
 import test_tabs { BrowserTab, css, role, wait }
 import ../helpers {
-  briefing_after, open_game, open_saved, point, text_of, wait_for_lip, wait_for_marks,
+  about_to_land_after, briefing_after, open_game, open_saved, point, text_of, wait_for_lip,
+  wait_for_marks,
 }
 
 with test_tabs
@@ -153,4 +154,32 @@ test "one Escape pauses a tour's jump while the Sound button has the focus and i
   tab.click("Fly on")
   wait_for_marks(tab)
   expect text_of(tab, ".marks dd") == "82.0 | 48.2 | 130.2"
+}
+
+test "one Escape pauses, and the next resumes, whichever button has the mouse or the focus" {
+  set_time_limit(3m)
+
+  // This puts up both the notice that a best couldn't be saved, and a toast.
+  tab = open_saved(about_to_land_after(0))
+  tab.set_storage_full(true)
+  tab.click("Fly on")
+  wait_for_marks(tab)
+  tab.click("See the standings")
+  tab.click("Single contests")
+  tab.type("Hill number", "0")
+  tab.press("enter")
+  tab.click("Jump")
+  buttons = [css(".toast button"), css("#notices button"), role(:button, "Sound"), "Pause"]
+  expect tab.count(css("button")) == buttons.size
+  uses_mouse = each(false, true)
+  for button in buttons {
+    if uses_mouse { tab.hover(button) } else { tab.focus(button) }
+
+    // This is long enough for a tooltip to show.
+    wait(600ms)
+    for is_paused in [true, false] {
+      tab.press("escape")
+      expect tab.is_visible("Fly on") == is_paused
+    }
+  }
 }
