@@ -15,7 +15,7 @@ It's a web page written in Stet, whose pages are experimental. It has been tried
 3. **Read the ribbons.** Blue is safe, gold and shivering is the most lift, and red has torn away. A green pocket of rising air carries you, but meets you more steeply, so ease off as you enter it.
 4. **Land.** Sweep left to stand up just before the snow.
 
-A practice jump doesn't count, and has a coach's ring to follow. Escape pauses, and the dialog names the hill and the round. The keys scroll the results as soon as they open, and after the last round neither Enter nor Space starts a new contest until you Tab to a button. A hill's number decides its size, its pockets, its weather and the rivals' form, so a link such as `?hill=7` gives a friend the same contest. The browser keeps your longest jump on each hill, not counting falls or practice. A saved best that's damaged or out of range is passed over alone. A reload starts a single contest again.
+A practice jump doesn't count, and has a coach's ring to follow. One press of Escape pauses, wherever the mouse and the focus are, and whatever tooltip or notice is up. The dialog names the hill and the round. The keys scroll the results as soon as they open, and after the last round neither Enter nor Space starts a new contest until you Tab to a button. A hill's number decides its size, its pockets, its weather and the rivals' form, so a link such as `?hill=7` gives a friend the same contest. The browser keeps your longest jump on each hill, not counting falls or practice. A saved best that's damaged or out of range is passed over alone. A reload starts a single contest again.
 
 If the browser won't save a best, the page says so, and the tab holds it. Once there's room, the tab saves it when it next starts or lands a jump, even a practice, or saves the tour, and the notice goes. Where two tabs have a best for one hill, the longer stands. The count of tours is held and saved in the same way. **A tab that's closed or reloaded before then loses what it holds.**
 

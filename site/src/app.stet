@@ -1,4 +1,5 @@
 // A ski jump that's flown with the pointer. This file picks the screen and hears the keys.
+import browser
 import icons { Icon }
 import widgets/dialog
 import widgets/toasts
@@ -54,7 +55,7 @@ task pause_when_away {
 }
 
 view Page() {
-  <main class="dark" on.keydown={press(event)} on.keyup={controls.release(event.key)}>
+  <main class="dark" on.mount={window.on_keydown(key => pause_on_escape(key), capture: true)} on.keydown={press(event)} on.keyup={controls.release(event.key)}>
     <Stage/>
     match game.phase {
       // One briefing can lead straight to another, which has to open afresh, at "Jump".
@@ -103,9 +104,15 @@ fn press(event: KeyEvent) {
   match event.key {
     "ArrowUp" | "ArrowDown" | "ArrowLeft" | "ArrowRight" => controls.hold(event.key)
     " " => if not event.repeat { game.spring() }
-    "Escape" => if not event.repeat { interrupt() }
     else => return
   }
 
   event.prevent_default()
+}
+
+// The window captures the key for this, since a tooltip or a toast would keep it from the page.
+fn pause_on_escape(event: KeyboardEvent) {
+  if event.key != "Escape" or not game.is_flying or game.is_paused { return }
+  event.prevent_default()
+  if not event.repeat { interrupt() }
 }
