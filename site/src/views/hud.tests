@@ -1,5 +1,13 @@
-import test_tabs { css, open_blank_tab, wait }
-import ../helpers { text_of }
+import test_tabs { BoundingBox, BrowserTab, becomes_true, css, open_blank_tab, wait }
+import ../aim { Aim }
+import ../helpers { text_of, wait_for_marks }
+import ../picture/camera { Camera }
+import ../picture/figure
+import ../rules/contest { Contest }
+import ../rules/helpers as venues { fly_untouched }
+import ../rules/hill { Hill }
+import ../rules/vector { Vector }
+import ./stage { jump_framing }
 
 with test_tabs
 
@@ -25,4 +33,63 @@ test "no cue touches a button or leaves the window, from the gate to the snow" {
   // These are the longest, and the one in large type.
   expect seen.has("Click, tap or press Space at the lip")
   expect seen.has("↘ Lean forward and lower the tips") and seen.has("← Stand up to land")
+}
+
+fn open_on_touch_screen(width: Int, height: Int) -> BrowserTab {
+  tab = open_blank_tab()
+  tab.add_touch_screen()
+  tab.resize(width, height)
+  tab.set_frame_rate(5)
+  tab.visit("/?hill=1")
+  tab
+}
+
+// ribbons.tests shows that the jumper and the ribbons stay within this reach of the boots.
+fn covers_jumper(box: BoundingBox, size: Vector) -> Bool {
+  lens = figure.close_up(Camera.following(Vector {}, size, jump_framing), Vector {})
+  nearest = Vector {
+    x: lens.anchor.x.clamp(box.x, box.x + box.width),
+    y: lens.anchor.y.clamp(box.y, box.y + box.height),
+  }
+
+  (nearest - lens.anchor).length() < ribbons.reach * lens.scale
+}
+
+// This counts the words above the ring too.
+fn covers_ring(box: BoundingBox, size: Vector, ring: Aim) -> Bool {
+  (x, y) = (ring.x * size.x, ring.y * size.y)
+  box.overlaps(BoundingBox { x: x - 26.0, y: y - 26.0, width: 52.0, height: 52.0 })
+    or box.overlaps(BoundingBox { x: x - 38.0, y: y - 48.0, width: 76.0, height: 16.0 })
+}
+
+// The distance, the cue and any gauges show whole, and hide nothing that the player flies by.
+fn expect_clear_view(tab: BrowserTab, width: Int, height: Int, rings: [Aim]) {
+  size = Vector { x: F64(width), y: F64(height) }
+  (parts, buttons) = (tab.bounding_boxes(css(".hud > *")), tab.bounding_boxes(css(".corner > *")))
+  for i, box in parts {
+    expect box.x >= 0.0 and box.x + box.width <= size.x
+    expect box.y >= 0.0 and box.y + box.height <= size.y
+    expect not covers_jumper(box, size)
+    expect not (parts[..i] + buttons).any(other => box.overlaps(other))
+  }
+
+  for box in parts + buttons { expect not rings.any(ring => covers_ring(box, size, ring)) }
+  expect not tab.overflows_horizontally(css(".hud *:not(.track)"))
+}
+
+test "on a phone held sideways, the jumper and the ring show all the way down to the landing" {
+  set_time_limit(2m)
+  (width, height) = each((844, 340), (568, 320))
+  given = Contest(Hill.numbered(1)).current().conditions
+  rings = fly_untouched(given).past.map(motion => Aim.advised(motion, given))
+  tab = open_on_touch_screen(width, height)
+  tab.tap("Practice with a coach")
+  for words in ["↘ Lean forward and lower the tips", "← Stand up to land"] {
+    expect becomes_true(20s, () => text_of(tab, ".cue") == words)
+    expect tab.is_visible(css(".odometer")) and tab.texts(css(".gauge span")) == ["Body", "Skis"]
+    expect_clear_view(tab, width, height, rings)
+  }
+
+  wait_for_marks(tab)
+  expect text_of(tab, ".marks dd") == "82.0 | 48.2 | 130.2"
 }

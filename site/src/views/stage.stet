@@ -18,6 +18,9 @@ import ../sound
 const longest_frame = 0.2
 const trial_suit = "#b9c6f2"
 
+// Where the player's boots are, as shares of the window.
+pub const jump_framing = Vector { x: 0.33, y: 0.44 }
+
 pub view Stage() {
   <canvas
     class="stage"
@@ -88,6 +91,6 @@ fn paint_guides(pen: Pen, camera: Camera) {
 
 // Keeps the jumper clear of the briefing, which is at the left or, on a phone, at the bottom.
 fn framing(size: Vector) -> Vector {
-  if game.phase != :briefing { return Vector { x: 0.33, y: 0.44 } }
+  if game.phase != :briefing { return jump_framing }
   if size.x > 700.0 { Vector { x: 0.66, y: 0.42 } } else { Vector { x: 0.45, y: 0.2 } }
 }
