@@ -96,6 +96,19 @@ pub fn about_to_land_after(jumps: Int) -> Progress {
   kept
 }
 
+// Hill 1's briefing, with a toast up, and the notices that a best and the tour couldn't be saved.
+pub fn open_with_notices() -> BrowserTab {
+  tab = open_saved(about_to_land_after(0))
+  tab.set_storage_full(true)
+  tab.click("Fly on")
+  wait_for_marks(tab)
+  tab.click("See the standings")
+  tab.click("Single contests")
+  tab.type("Hill number", "0")
+  tab.press("enter")
+  tab
+}
+
 pub fn wait_for_meters(tab: BrowserTab, meters: F64) {
   wait_for_lip(tab)
   expect becomes_true(

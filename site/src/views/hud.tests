@@ -1,10 +1,10 @@
 import test_tabs { BoundingBox, BrowserTab, becomes_true, css, open_blank_tab, wait }
 import ../aim { Aim }
-import ../helpers { text_of, wait_for_marks }
+import ../helpers { open_with_notices, text_of, wait_for_marks }
 import ../picture/camera { Camera }
 import ../picture/figure
 import ../rules/contest { Contest }
-import ../rules/helpers as venues { fly_untouched }
+import ../rules/helpers as venues { Hand, Venue, fly_untouched }
 import ../rules/hill { Hill }
 import ../rules/vector { Vector }
 import ./stage { jump_framing }
@@ -92,4 +92,56 @@ test "on a phone held sideways, the jumper and the ring show all the way down to
 
   wait_for_marks(tab)
   expect text_of(tab, ".marks dd") == "82.0 | 48.2 | 130.2"
+}
+
+// The coach's ring slides down a diagonal as the path steepens, and jumps left for the landing.
+// These places are a hundredth of the window's height apart.
+fn ring_places() -> List<Aim> {
+  gliding = List.filled_by(68, i => Aim { x: (42.0 + 0.8 * F64(i)) / 95.0, y: F64(25 + i) / 100.0 })
+  gliding + List.filled_by(31, i => Aim { x: 30.0 / 95.0, y: F64(62 + i) / 100.0 })
+}
+
+test "however wildly a jump is flown, the ring keeps to its places" (venue: Venue, hand: Hand) {
+  (given, places) = (venue.conditions(), ring_places())
+  past = hand.fly(given).past
+  for tick in 0..past.size by 5 {
+    ring = Aim.advised(past[tick], given)
+    expect places.any(
+      place => (place.x - ring.x).abs() < 0.006 and (place.y - ring.y).abs() < 0.006
+    )
+  }
+}
+
+const sideways_windows = [
+  (568, 320), (569, 568), (640, 320), (667, 375), (932, 320), (1024, 768), (1920, 1080),
+  (2400, 500),
+]
+
+test "in any sideways window, no cue, gauge or notice hides the jumper or any place of the ring" {
+  set_time_limit(3m)
+  tab = open_with_notices()
+  tab.click("Practice with a coach")
+  places = ring_places()
+  var seen = Set<Text>()
+  while tab.count(css(".cue")) == 1 {
+    if not seen.has(text_of(tab, ".cue")) {
+      seen.add(text_of(tab, ".cue"))
+      for (width, height) in sideways_windows {
+        tab.resize(width, height)
+        expect_clear_view(tab, width, height, places)
+        size = Vector { x: F64(width), y: F64(height) }
+        for notice in tab.bounding_boxes(css("#notices p, .toast, .unsaved")) {
+          expect not places.any(ring => covers_ring(notice, size, ring))
+          expect not tab.bounding_boxes(css(".hud > *")).any(part => part.overlaps(notice))
+        }
+      }
+
+      tab.resize(568, 320)
+    }
+
+    wait(600ms)
+  }
+
+  expect seen.has("Click, tap or press Space at the lip")
+  expect seen.has("↘ Lean forward and lower the tips") and seen.has("← Stand up to land")
 }

@@ -1,6 +1,6 @@
 import test_tabs { BrowserTab, css, role, wait }
 import ../helpers {
-  about_to_land_after, briefing_after, open_game, open_saved, point, text_of, wait_for_lip,
+  briefing_after, open_game, open_saved, open_with_notices, point, text_of, wait_for_lip,
   wait_for_marks,
 }
 
@@ -158,16 +158,7 @@ test "one Escape pauses a tour's jump while the Sound button has the focus and i
 
 test "one Escape pauses, and the next resumes, whichever button has the mouse or the focus" {
   set_time_limit(3m)
-
-  // This puts up both the notice that a best couldn't be saved, and a toast.
-  tab = open_saved(about_to_land_after(0))
-  tab.set_storage_full(true)
-  tab.click("Fly on")
-  wait_for_marks(tab)
-  tab.click("See the standings")
-  tab.click("Single contests")
-  tab.type("Hill number", "0")
-  tab.press("enter")
+  tab = open_with_notices()
   tab.click("Jump")
   buttons = [css(".toast button"), css("#notices button"), role(:button, "Sound"), "Pause"]
   expect tab.count(css("button")) == buttons.size
