@@ -50,3 +50,11 @@ button:is(.actions *, .icon):not(.primary):hover { background: #363f78 }
 /* This stays up in a flight, so it's thin, and the pointer goes through it. */
 .unsaved { position: fixed; inset: 0 0 auto; background: #ffe45c; color: #0b1030; font-size: 0.75rem; font-weight: 600; line-height: 1.1rem; text-align: center; pointer-events: none }
 .corner:has(~ .unsaved) { top: 1.5rem }
+
+/* In a sideways flight, notices keep to the bottom, between the places of the coach's ring. */
+@media (orientation: landscape) and (min-width: 568px) {
+  .flying .toasts { --toasts-inset: auto 24% clamp(0.3rem, 50vh - 12rem, 4.5rem) calc(31.6% + 2.5rem) }
+  .flying ~ #notices { inset: auto 24% 0.3rem calc(31.6% + 2.5rem) }
+  .flying ~ #notices, .flying .toasts { width: auto; margin: 0; padding: 0; translate: none }
+  .flying ~ #notices p, .flying .toast { padding: 0.3rem 0.7rem; font-size: 0.75rem }
+}

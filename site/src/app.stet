@@ -55,7 +55,13 @@ task pause_when_away {
 }
 
 view Page() {
-  <main class="dark" on.mount={window.on_keydown(key => pause_on_escape(key), capture: true)} on.keydown={press(event)} on.keyup={controls.release(event.key)}>
+  <main
+    class="dark"
+    class.flying={game.is_flying}
+    on.mount={window.on_keydown(key => pause_on_escape(key), capture: true)}
+    on.keydown={press(event)}
+    on.keyup={controls.release(event.key)}
+  >
     <Stage/>
     match game.phase {
       // One briefing can lead straight to another, which has to open afresh, at "Jump".

@@ -50,11 +50,12 @@ pub fn retry_save() {
 fn Records.keep_longer(edit self, other: Records) {
   spec before = old @half_meters_by_hill
   claim every hill: Int {
-    @half_meters_by_hill.get(hill) == match (before.get(hill), other.half_meters_by_hill.get(hill)) {
-      (some(one), some(another)) => some(max(one, another))
-      (one, none) => one
-      (none, another) => another
-    }
+    @half_meters_by_hill.get(hill)
+      == match (before.get(hill), other.half_meters_by_hill.get(hill)) {
+        (some(one), some(another)) => some(max(one, another))
+        (one, none) => one
+        (none, another) => another
+      }
   }
 
   // Neither tab's best is lost or shortened.

@@ -44,3 +44,43 @@
 .edge { background: #ffe45c }
 .past { background: #ff4d6d }
 .track .needle { top: -5px; bottom: -5px; width: 6px; margin-left: -3px; border-radius: 3px; background: white; box-shadow: 0 0 0 2px #0b1030 }
+
+/* In a sideways window each part takes a corner. The ribbons reach 58.2% of the way across at most.
+   The coach's ring slides from the middle to the bottom right, and to 31.6% across for the landing. */
+@media (orientation: landscape) and (min-width: 568px) {
+  .hud > * { position: absolute }
+
+  /* The snow passes behind this corner. */
+  .odometer {
+    top: 1.15rem;
+    left: 1.5vmin;
+    padding: 0.05em 0.35em;
+    border-radius: 0.4em;
+    background: #0b1030cc;
+    font-size: clamp(1.375rem, 7vmin, 3.5rem);
+  }
+
+  .cue {
+    top: 1.15rem;
+    left: 58.5%;
+    max-width: calc(41.5% - 3.75rem);
+    padding: 0.25em min(1em, 2.5vmin);
+    font-size: clamp(0.875rem, 3.6vmin, 1.1rem);
+    line-height: 1.2;
+  }
+
+  .cue.urgent { font-size: clamp(0.9rem, 4.5vmin, 1.5rem) }
+
+  .gauges {
+    bottom: 1.5vmin;
+    left: 1.5vmin;
+    grid-template-columns: 1fr;
+    gap: 0.6em;
+    width: min(30% - 2.5rem, 42vh);
+    padding: 0.5em 0.7em 0.9em;
+    border-radius: 1em;
+    font-size: clamp(0.6875rem, 2.8vmin, 0.875rem);
+  }
+
+  .gauge { gap: 0.45em 0; font-size: inherit; line-height: 1.1 }
+}

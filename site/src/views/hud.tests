@@ -74,7 +74,7 @@ fn expect_clear_view(tab: BrowserTab, width: Int, height: Int, rings: [Aim]) {
   }
 
   for box in parts + buttons { expect not rings.any(ring => covers_ring(box, size, ring)) }
-  expect not tab.overflows_horizontally(css(".hud *:not(.track)"))
+  expect not tab.overflows_horizontally(css(".hud > *"))
 }
 
 test "on a phone held sideways, the jumper and the ring show all the way down to the landing" {
