@@ -3,6 +3,7 @@
 import assert from "node:assert/strict"
 import { test } from "node:test"
 import { withTab } from "./lib/browser.mjs"
+import { checkEveryScreen } from "./lib/screens.mjs"
 
 const bandColors = [[154, 168, 208], [99, 216, 255], [255, 228, 92], [255, 77, 109]]
 
@@ -24,10 +25,15 @@ function contrast(colors) {
   return Math.max(levels.at(-1) / behind, behind / levels[0])
 }
 
+// The box of a word on the chart is so tight that it may be mostly ink.
+function withMargin(box) {
+  return { ...box, x: box.x - 2, y: box.y - 2, width: box.width + 4, height: box.height + 4 }
+}
+
 // WCAG asks for a contrast of 4.5.
-async function expectReadable(tab, words) {
+async function faintOnes(tab, words) {
   const colors = await tab.colorsIn(words)
-  assert.deepEqual(words.filter((_, i) => contrast(colors[i]) < 4.5).map(word => word.text), [])
+  return words.filter((_, i) => contrast(colors[i]) < 4.5).map(word => word.text)
 }
 
 // Expects each gauge to show its bands and its needle, and gives the band that each needle is in.
@@ -66,6 +72,22 @@ for (const theme of ["light", "dark"]) {
     // The name is in the right half of its button.
     const [chosen] = await tab.boxes(".legend [aria-pressed=true]")
     const name = { text: "You", x: chosen.x + chosen.width / 2, y: chosen.y + 6, width: chosen.width / 3, height: 14 }
-    await expectReadable(tab, [...words, name])
+    assert.deepEqual(await faintOnes(tab, [...words.map(withMargin), name]), [])
   }))
 }
+
+test("every word and icon on every screen can be read in both themes", () => withTab(async tab => {
+  const faint = new Set()
+  await checkEveryScreen(tab, async () => {
+    for (const theme of ["light", "dark"]) {
+      await forceColors(tab, theme)
+      await tab.resize(1000, 900)
+      await tab.run(() => document.getAnimations().forEach(animation => animation.finish()))
+      const words = [...await tab.pageWords(), ...(await tab.chartWords()).map(withMargin)]
+      assert(words.length > 0)
+      for (const text of await faintOnes(tab, words)) faint.add(`${text}, in the ${theme} theme`)
+    }
+  })
+
+  assert.deepEqual([...faint], [])
+}))

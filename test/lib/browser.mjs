@@ -15,7 +15,7 @@ function holdFrames() {
   window.stepFrame = async () => {
     now += 200
     for (const callback of waiting.splice(0)) callback(now)
-    await new Promise(done => setTimeout(done))
+    await scheduler.postTask(() => {})
   }
 }
 
@@ -157,6 +157,26 @@ function tabOf(send, origin) {
     selector,
   )
 
+  // Each line of text and each icon that shows, with its box. A dialog hides all else.
+  const pageWords = () => run(() => {
+    const top = [...document.querySelectorAll("dialog[open]")].at(-1) ?? document.body
+    const texts = document.createTreeWalker(top, NodeFilter.SHOW_TEXT), words = []
+    const shows = element => element.checkVisibility({ opacityProperty: true }) &&
+      getComputedStyle(element).clipPath === "none" && !element.closest(".sr-only")
+    while (texts.nextNode()) {
+      const node = texts.currentNode, range = new Range()
+      if (!/\w/.test(node.data) || !shows(node.parentElement)) continue
+      range.selectNode(node)
+      for (const box of range.getClientRects()) words.push({ ...box.toJSON(), text: node.data })
+    }
+
+    for (const icon of top.querySelectorAll("button svg")) {
+      words.push({ ...icon.getBoundingClientRect().toJSON(), text: icon.closest("button").ariaLabel })
+    }
+
+    return words.filter(word => word.width > 0)
+  })
+
   const chartWords = () => run(() => {
     const chart = document.querySelector("#chart"), corner = chart?.getBoundingClientRect()
     return chart?.words.map(word => ({ ...word, x: corner.x + word.x, y: corner.y + word.y })) ?? []
@@ -176,5 +196,5 @@ function tabOf(send, origin) {
     }, data, boxes)
   }
 
-  return { send, run, playUntil, resize, visit, click, boxes, chartWords, colorsIn }
+  return { send, run, playUntil, resize, visit, click, boxes, pageWords, chartWords, colorsIn }
 }
