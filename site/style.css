@@ -38,8 +38,11 @@ h1, h2, h3, p { margin: 0 }
 .facts dt { font-size: 0.75rem; color: var(--muted-foreground) }
 .facts dd { margin: 0; font-size: 1.1rem; font-weight: 600 }
 
-button:is(.actions *, .icon):not(.primary) { background: #272e5c }
-button:is(.actions *, .icon):not(.primary):hover { background: #363f78 }
+/* With forced colors, the look gives a pressed button a pair of the system's, which must stay a pair. */
+@media not (forced-colors: active) {
+  button:is(.actions *, .icon):not(.primary) { background: #272e5c }
+  button:is(.actions *, .icon):not(.primary):hover { background: #363f78 }
+}
 
 .actions { display: flex; gap: 0.6rem }
 .actions button { flex: 1 1 auto; min-height: 2.75rem; font-size: 1rem; white-space: nowrap }

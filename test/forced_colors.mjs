@@ -1,7 +1,7 @@
 #!/usr/bin/env node
 // With forced colors, light or dark, the page can still be read. A page test can't turn those on.
 import assert from "node:assert/strict"
-import { test } from "node:test"
+import { describe, test } from "node:test"
 import { withTab } from "./lib/browser.mjs"
 import { checkEveryScreen } from "./lib/screens.mjs"
 
@@ -53,41 +53,43 @@ async function readGauges(tab) {
   return bands
 }
 
-for (const theme of ["light", "dark"]) {
-  test(`the gauges and the chart show in the ${theme} theme`, () => withTab(async tab => {
-    await forceColors(tab, theme)
-    await tab.visit("/?hill=1", 1100, 900)
-    await tab.click("Jump")
-    await tab.playUntil("On the edge")
-    assert.deepEqual(await readGauges(tab), [2, 2])
-    await tab.playUntil("Stand up to land")
-    assert.deepEqual(await readGauges(tab), [3, 3])
-
-    await tab.click("See the standings")
-    const words = await tab.chartWords()
-    for (const text of ["Meters above the snow", "Meters gained on the jury's trial jump", "120 m", "-40"]) {
-      assert(words.some(word => word.text === text), text)
-    }
-
-    // The name is in the right half of its button.
-    const [chosen] = await tab.boxes(".legend [aria-pressed=true]")
-    const name = { text: "You", x: chosen.x + chosen.width / 2, y: chosen.y + 6, width: chosen.width / 3, height: 14 }
-    assert.deepEqual(await faintOnes(tab, [...words.map(withMargin), name]), [])
-  }))
-}
-
-test("every word and icon on every screen can be read in both themes", () => withTab(async tab => {
-  const faint = new Set()
-  await checkEveryScreen(tab, async () => {
-    for (const theme of ["light", "dark"]) {
+describe("with forced colors", { concurrency: true }, () => {
+  for (const theme of ["light", "dark"]) {
+    test(`the gauges and the chart show in the ${theme} theme`, () => withTab(async tab => {
       await forceColors(tab, theme)
-      await tab.resize(1000, 900)
-      await tab.run(() => document.getAnimations().forEach(animation => animation.finish()))
-      const words = [...await tab.pageWords(), ...(await tab.chartWords()).map(withMargin)]
-      assert(words.length > 0)
-      for (const text of await faintOnes(tab, words)) faint.add(`${text}, in the ${theme} theme`)
-    }
-  })
+      await tab.visit("/?hill=1", 1100, 900)
+      await tab.click("Jump")
+      await tab.playUntil("On the edge")
+      assert.deepEqual(await readGauges(tab), [2, 2])
+      await tab.playUntil("Stand up to land")
+      assert.deepEqual(await readGauges(tab), [3, 3])
 
-  assert.deepEqual([...faint], [])
-}))
+      await tab.click("See the standings")
+      const words = await tab.chartWords()
+      for (const text of ["Meters above the snow", "Meters gained on the jury's trial jump", "120 m", "-40"]) {
+        assert(words.some(word => word.text === text), text)
+      }
+
+      // The name is in the right half of its button.
+      const [chosen] = await tab.boxes(".legend [aria-pressed=true]")
+      const name = { text: "You", x: chosen.x + chosen.width / 2, y: chosen.y + 6, width: chosen.width / 3, height: 14 }
+      assert.deepEqual(await faintOnes(tab, [...words.map(withMargin), name]), [])
+    }))
+  }
+
+  test("every word and icon on every screen can be read in both themes", () => withTab(async tab => {
+    const faint = new Set()
+    await checkEveryScreen(tab, async () => {
+      for (const theme of ["light", "dark"]) {
+        await forceColors(tab, theme)
+        await tab.resize(1000, 900)
+        await tab.run(() => document.getAnimations().forEach(animation => animation.finish()))
+        const words = [...await tab.pageWords(), ...(await tab.chartWords()).map(withMargin)]
+        assert(words.length > 0)
+        for (const text of await faintOnes(tab, words)) faint.add(`${text}, in the ${theme} theme`)
+      }
+    })
+
+    assert.deepEqual([...faint], [])
+  }))
+})

@@ -3,13 +3,24 @@
 
 .legend { display: flex; flex-wrap: wrap }
 .legend button { gap: 0.35rem; padding-inline: 0.5rem }
-.legend [aria-pressed="true"] { background: #ffffff26; color: white }
 .dot { width: 0.6rem; height: 0.6rem; border-radius: 50% }
 
 canvas { display: block; width: 100%; height: clamp(26rem, min(100dvh - 17rem, 100vw), 40rem) }
 .key { font-size: 0.8rem }
 .gain { color: #5df29a }
 .loss { color: #ff5c7a }
+
+@media not (forced-colors: active) {
+  .legend [aria-pressed="true"] { background: #ffffff26; color: white }
+}
+
+/* Forced colors don't reach what's drawn on a canvas, so the chart keeps the night behind it, and
+   the dots keep the colors of its lines. */
+@media (forced-colors: active) {
+  canvas, .dot { forced-color-adjust: none }
+  canvas { background: #0b1030; box-shadow: 0 0 0 0.25rem #0b1030 }
+  .dot { box-shadow: 0 0 0 1px #0b1030 }
+}
 
 .account { grid-area: account }
 .account h2 { font-size: 1rem }

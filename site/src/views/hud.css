@@ -45,6 +45,11 @@
 .past { background: #ff4d6d }
 .track .needle { top: -5px; bottom: -5px; width: 6px; margin-left: -3px; border-radius: 3px; background: white; box-shadow: 0 0 0 2px #0b1030 }
 
+/* The bands match the ribbons, so they keep their colors. An outline shows them on a light panel. */
+@media (forced-colors: active) {
+  .track { forced-color-adjust: none; box-shadow: 0 0 0 1px #0b1030 }
+}
+
 /* In a sideways window each part takes a corner. The ribbons reach 58.2% of the way across at most.
    The coach's ring slides from the middle to the bottom right, and to 31.6% across for the landing. */
 @media (orientation: landscape) and (min-width: 568px) {
