@@ -44,7 +44,7 @@ h1, h2, h3, p { margin: 0 }
   button:is(.actions *, .icon):not(.primary):hover { background: #363f78 }
 }
 
-.actions { display: flex; gap: 0.6rem }
+.actions { display: flex; flex-wrap: wrap; gap: 0.6rem }
 .actions button { flex: 1 1 auto; min-height: 2.75rem; font-size: 1rem; white-space: nowrap }
 
 .corner { position: fixed; top: 0.75rem; right: 0.75rem; display: flex; flex-direction: column; gap: 0.5rem }

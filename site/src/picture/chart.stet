@@ -59,7 +59,7 @@ fn draw_plot(pen: Pen, across: Axis, up: Axis, conditions: Conditions, title: St
   line(pen, [Vector { x, y: up.start }, Vector { x, y: up.end }], "#f0485a80", 1.0)
   write(pen, "K", Vector { x: x - 8.0, y: up.end + 6.0 }, loss_color, size: 11.0)
   pen.text_align = :left
-  write(pen, title, Vector { y: up.end - 16.0 }, "#fff")
+  write(pen, title, Vector { y: up.end - 16.0 }, "#fff", room: F64(pen.canvas.client_width) - 1.0)
   pen.text_align = :center
 }
 

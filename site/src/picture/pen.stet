@@ -79,10 +79,11 @@ pub fn shade(pen: Pen, points: [Vector], from: Vector, to: Vector, colors: [Str]
   pen.fill()
 }
 
-pub fn write(pen: Pen, text: Str, at: Vector, color: Str, size: F64 = 13.0) {
+// Text that's wider than `room` is narrowed to fit.
+pub fn write(pen: Pen, text: Str, at: Vector, color: Str, size: F64 = 13.0, room: F64? = none) {
   pen.font = "600 {size.round()}px system-ui, sans-serif"
   pen.fill_style = color
-  pen.fill_text(text, at.x, at.y)
+  pen.fill_text(text, at.x, at.y, max_width: room)
 }
 
 // Writes on a dark lozenge, to be read over anything.
