@@ -152,6 +152,12 @@ function tabOf(send, origin) {
     for (let frames = 0; frames < 2; frames++) await stepFrame()
   }, label)
 
+  // Moves the mouse to shares of the window's width and height.
+  const point = (x, y) => run((x, y) => {
+    const at = { clientX: x * innerWidth, clientY: y * innerHeight, pointerType: "mouse", bubbles: true }
+    document.querySelector(".stage").dispatchEvent(new PointerEvent("pointermove", at))
+  }, x, y)
+
   const boxes = selector => run(
     selector => [...document.querySelectorAll(selector)].map(it => it.getBoundingClientRect().toJSON()),
     selector,
@@ -196,5 +202,5 @@ function tabOf(send, origin) {
     }, data, boxes)
   }
 
-  return { send, run, playUntil, resize, visit, click, boxes, pageWords, chartWords, colorsIn }
+  return { send, run, playUntil, resize, visit, click, point, boxes, pageWords, chartWords, colorsIn }
 }

@@ -1,4 +1,4 @@
-// Plays through every kind of screen, untouched, and calls `check` with the name of each.
+// Plays through every kind of screen, and calls `check` with the name of each.
 
 // Frames are quicker to draw in a small window.
 const playingSize = [160, 120]
@@ -24,7 +24,10 @@ export async function checkEveryScreen(tab, check) {
   await tab.click("Back to the contest")
   for (const round of [1, 2, 3]) {
     await tab.click("Jump")
-    await tab.playUntil("See the standings")
+
+    // Lying flat to the end is a long fall, which takes the most room in the standings.
+    await tab.point(0.82, 0.7)
+    await tab.playUntil("Fall")
     await look(`round ${round}'s marks`)
     await tab.click("See the standings")
     await look(`round ${round}'s results`)

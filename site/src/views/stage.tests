@@ -107,3 +107,19 @@ test "the names of rivals who are close by are drawn ahead of the ribbons" {
   expect name_pixels(tab, 280.0) == 0
   expect name_pixels(tab, 462.0) >= 30
 }
+
+test "the words over a ring stay inside the window when the ring is at its side" {
+  tab = open_game()
+  tab.click("Jump")
+  (x, side) = each((0.0, 0.0), (0.999, 799.0))
+  point(tab, x, 0.2)
+  wait_for_lip(tab)
+  wait(1600ms)
+  tab.press("escape")
+  tab.press("enter")
+  wait(400ms)
+
+  // "You were here" is 40 pixels above the ring, and about 100 wide.
+  whites = List.filled_by(100, i => tab.color_at(css(".stage"), (side - F64(i)).abs(), 81.0))
+  expect whites[70..].any(color => min(color.r, color.g) > 200)
+}
