@@ -28,7 +28,7 @@ If the browser won't save a best, the page says so, and the tab holds it. Once t
 - Below each flight's account are its points: the distance, the 60 for style, each deduction that isn't nothing, and their sum.
 - Equal totals share a place, and the places that they fill are skipped, as in 1, 1, 3.
 - The briefing gives the distance to lead, and the hill has a line there. If that's more than a quarter past the K point, it's "Out of reach", and there's no line.
-- No cue touches a button, in a window of 320 pixels or wider. In the air, a rival's name that would be within reach of the ribbons is moved ahead of them, with a thin line to its light.
+- In a window of 320 pixels or wider, nothing is cut off at the sides, and no cue touches a button. In the air, a rival's name that would be within reach of the ribbons is moved ahead of them, with a thin line to its light.
 - In a sideways window of 568 by 320 or larger, the distance is at the top left, the cue at the top right and the gauges at the bottom left, clear of the jumper, the ribbons and the coach's ring. During a jump there, notices keep to the bottom, out of the ring's way.
 - With forced colors, light or dark, the gauges' bands and the chart keep their own colors, and the chart its dark ground.
 - A flight's account starts with its spring, which is marked at the lip. That's worth the recorded distance that the trial jumper would reach with the same spring, or with none, less the trial's. The trial jumper springs in the same hundredth of a second, so the pose can't change that figure. A spring that's worth nothing has no line.
@@ -134,6 +134,8 @@ The claims are in site/src/rules/, and in records.stet, game.stet, progress.stet
 - Starting over. Page tests do it from a paused jump, a practice, the results and a briefing, decline it by Enter and by a held Escape, fly a whole contest afterward, and do it by keyboard at 320 pixels.
 - Putting a tour down. Generated flights are saved at any tick and read back, and saves are cut short at every byte. Page tests fly a whole tour by keyboard, reload on the inrun, in the air and at the landing, race two tabs, fill the storage, and measure each screen at 320 pixels.
 - Forced colors, which a page test can't turn on. test/forced_colors.mjs plays through every kind of screen in both themes, and measures the contrast of each word and icon, and the gauges' pixels.
+- Narrow windows. test/narrow_windows.mjs measures every element and word of those screens in eight windows, with scroll bars that take room.
+- That one Escape pauses. Page tests give the mouse, and then the focus, to each button that a jump can show, with a toast and the notices up.
 - Saving bests late. Page tests fill the storage, make room, and have another tab save a longer or a shorter best, before each kind of start, landing and save.
 - That saving doesn't make a flight stutter. A test checks that a save in midair writes only that jump, about twice a second. Timed by hand in Chromium, on the largest hills with the pointer never still, a frame that saved took about 4 ms, and the whole tour was 520 KB and took a quarter of a second to read.
 - That the ribbons stay within their reach, and the rivals' names outside it. In nine sideways windows, the distance, the cues and the gauges are measured against that reach, and they and the notices against every place that generated flights take the coach's ring.

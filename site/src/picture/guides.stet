@@ -8,6 +8,9 @@ import ./pen { Pen, disc, glow, night, ring, write }
 
 const gold = "#ffe45c"
 
+// The words over a ring reach so many pixels to each side at most, and keep inside the window.
+const label_reach = 54.0
+
 // A ring closes on the lip, and meets it at the moment to spring.
 pub fn draw_lip_target(pen: Pen, camera: Camera, motion: Motion) {
   if not motion.is_on_inrun() or motion.sprang_at is not none { return }
@@ -26,7 +29,8 @@ pub fn draw_advice(pen: Pen, size: Vector, advised: Aim, label: Str) {
   at = on_screen(advised, size)
   disc(pen, at, 24.0, "{night}66")
   ring(pen, at, 24.0, "#ffffff", 4.0)
-  write(pen, label, at - Vector { y: 40.0 }, "#ffffff")
+  x = max(label_reach, min(at.x, size.x - label_reach))
+  write(pen, label, Vector { x, y: at.y - 40.0 }, "#ffffff", room: 2.0 * label_reach)
 }
 
 fn on_screen(point: Aim, size: Vector) -> Vector {

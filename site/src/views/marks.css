@@ -4,8 +4,10 @@
   display: grid;
   gap: 0.9rem;
   width: min(25rem, 100% - 1rem);
+  max-height: 93%;
   margin-inline: auto;
   padding: 1.4rem;
+  overflow-y: auto;
 }
 
 h2 { font-size: 1.8rem }

@@ -12,4 +12,9 @@ test "a practice's marks fit 320 pixels" {
   expect text_of(tab, ".marks dl > div") == "Distance 82.0 | Style 48.2 | Points 130.2"
   expect tab.texts(css(".marks button")) == ["Back to the contest", "Practice again"]
   expect_to_fit(tab, ".marks")
+
+  // The buttons are on two lines, so in a short window the card has to scroll.
+  tab.resize(320, 320)
+  card = tab.bounding_box(css(".marks"))
+  expect card.y >= 0.0 and card.y + card.height <= 320.0
 }

@@ -2,6 +2,9 @@
 .standings :global(:is(tr, th)) { --row-background: var(--background); background: var(--row-background) }
 .standings :global(tr:has(.you)) { --row-background: #252a52 }
 
+/* A fall's points can go on a line of their own, so that three rounds fit on a phone. */
+small { white-space: normal }
+
 /* A hill's name wraps, so that four fit on a phone. */
 .tour :global(:is(th, th *)) { white-space: normal }
 
