@@ -137,7 +137,7 @@ The claims are in site/src/rules/, and in records.stet, game.stet, progress.stet
 - Narrow windows. test/narrow_windows.mjs measures every element and word of those screens in eight windows, with scroll bars that take room.
 - That one Escape pauses. Page tests give the mouse, and then the focus, to each button that a jump can show, with a toast and the notices up.
 - Saving bests late. Page tests fill the storage, make room, and have another tab save a longer or a shorter best, before each kind of start, landing and save.
-- That saving doesn't make a flight stutter. A test checks that a save in midair writes only that jump, about twice a second. Timed by hand in Chromium, on the largest hills with the pointer never still, a frame that saved took about 4 ms, and the whole tour was 520 KB and took a quarter of a second to read.
+- That saving doesn't make a flight stutter. A test checks that a save in midair writes only that jump, about twice a second. Timed by hand in Chromium, on the largest hills with the pointer never still, a frame that saved took about 4 ms, and the whole tour was 520 KB and took a quarter of a second to read. With a best on every hill, saving a held one took about 50 ms, so a tour's flight only tries that once its own save has found room.
 - That the ribbons stay within their reach, and the rivals' names outside it. In nine sideways windows, the distance, the cues and the gauges are measured against that reach, and they and the notices against every place that generated flights take the coach's ring.
 - That the jump on the screen has the round's gate and wind, and that the marks shown are those that the round holds. These are the two `tested claim`s in game.stet, which every page test checks as it goes.
 

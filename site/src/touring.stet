@@ -58,6 +58,9 @@ pub fn note(attempt: Attempt, flown: Jump) -> Bool {
   }
 
   save()
+
+  // This runs twice a second, and reading many bests that often would make the flight stutter.
+  if not tour_store.has_failed { unsaved.retry() }
   count_if_finished()
   true
 }
@@ -76,9 +79,9 @@ pub fn move_on() -> Bool {
 fn save_all() {
   @tour_text = @kept?.tour_text()
   save()
+  unsaved.retry()
 }
 
 fn save() {
   tour_store.save(Texts { tour: @tour_text, jump: @kept?.jump_text(page.uuid()) })
-  unsaved.retry()
 }
