@@ -69,6 +69,21 @@ test "a best that couldn't be saved gives way to another tab's longer one" {
   expect_best(tab, 1, "124.0 m")
 }
 
+test "two tabs that both hold a best both keep it, when they jump again at once" {
+  set_time_limit(3m)
+  tabs = [open_game(address: "/?hill=1"), open_game(address: "/?hill=2")]
+  for tab in tabs { tab.set_storage_full(true) }
+  for tab in tabs { tab.click("Jump") }
+  for tab in tabs { wait_for_marks(tab) }
+  expect tabs.all(has_notice) and saved_bests(tabs[0]) == []
+  for tab in tabs { tab.set_storage_full(false) }
+  for label in ["See the standings", "Next round", "Jump"] {
+    for tab in tabs { tab.click(label) }
+  }
+
+  expect not tabs.any(has_notice) and saved_bests(tabs[0]) == [(1, 164), (2, 125)]
+}
+
 test "a tour that couldn't be counted is counted later, beside one that another tab has counted" {
   set_time_limit(3m)
   tab = open_saved(briefing_after(11))
