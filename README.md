@@ -28,7 +28,7 @@ If the browser won't save a best, the page says so, and the tab holds it. Once t
 - Below each flight's account are its points: the distance, the 60 for style, each deduction that isn't nothing, and their sum.
 - Equal totals share a place, and the places that they fill are skipped, as in 1, 1, 3.
 - The briefing gives the distance to lead, and the hill has a line there. If that's more than a quarter past the K point, it's "Out of reach", and there's no line.
-- In a window of 320 pixels or wider, nothing is cut off at the sides, and no cue touches a button. In the air, a rival's name that would be within reach of the ribbons is moved ahead of them, with a thin line to its light.
+- In a window of 320 pixels or wider, nothing is cut off at the sides but the hill's own picture, and no cue touches a button. In the air, a rival's name that would be within reach of the ribbons is moved ahead of them, with a thin line to its light.
 - In a sideways window of 568 by 320 or larger, the distance is at the top left, the cue at the top right and the gauges at the bottom left, clear of the jumper, the ribbons and the coach's ring. During a jump there, notices keep to the bottom, out of the ring's way.
 - With forced colors, light or dark, the gauges' bands and the chart keep their own colors, and the chart its dark ground.
 - A flight's account starts with its spring, which is marked at the lip. That's worth the recorded distance that the trial jumper would reach with the same spring, or with none, less the trial's. The trial jumper springs in the same hundredth of a second, so the pose can't change that figure. A spring that's worth nothing has no line.
@@ -134,7 +134,7 @@ The claims are in site/src/rules/, and in records.stet, game.stet, progress.stet
 - Starting over. Page tests do it from a paused jump, a practice, the results and a briefing, decline it by Enter and by a held Escape, fly a whole contest afterward, and do it by keyboard at 320 pixels.
 - Putting a tour down. Generated flights are saved at any tick and read back, and saves are cut short at every byte. Page tests fly a whole tour by keyboard, reload on the inrun, in the air and at the landing, race two tabs, fill the storage, and measure each screen at 320 pixels.
 - Forced colors, which a page test can't turn on. test/forced_colors.mjs plays through every kind of screen in both themes, and measures the contrast of each word and icon, and the gauges' pixels.
-- Narrow windows. test/narrow_windows.mjs measures every element and word of those screens in eight windows, with scroll bars that take room.
+- Narrow windows. test/narrow_windows.mjs measures every element and word of those screens in eight windows, with scroll bars that take room. It reads the words on the chart, but not those on the hill.
 - That one Escape pauses. Page tests give the mouse, and then the focus, to each button that a jump can show, with a toast and the notices up.
 - Saving bests late. Page tests fill the storage, make room, and have another tab save a longer or a shorter best, before each kind of start, landing and save.
 - That saving doesn't make a flight stutter. A test checks that a save in midair writes only that jump, about twice a second. Timed by hand in Chromium, on the largest hills with the pointer never still, a frame that saved took about 4 ms, and the whole tour was 520 KB and took a quarter of a second to read. With a best on every hill, saving a held one took about 50 ms, so a tour's flight only tries that once its own save has found room.
@@ -146,5 +146,7 @@ The tests run the sound and check how its pitch changes, but nobody has listened
 ## The code
 
 In site/src/, rules/ has the hill, the flight and the contest, and knows nothing of the page. picture/ draws on the canvases, views/ has the markup, and game.stet has the state. progress.stet turns a tour into text and back, tour_store.stet keeps that in the browser, and touring.stet is the only way to change it. unsaved.stet tries again to save the bests and the count. A tour is saved as the controls of its jumps, so **a change to how jumps fly or score makes saved tours unreadable.**
+
+The two scripts in test/ drive the built page in Chromium, by way of test/lib/. A new screen belongs in its screens.mjs, so that both check it.
 
 The page uses Stet's look, data table, dialog, tabs, toasts, tooltips and icons. It leaves out two parts that might have fitted. widgets/shortcuts runs a command for each press, while flying needs keys that are held. extra/zoomable would only enlarge the chart's pixels, and the chart is redrawn to fit its space.
