@@ -1,5 +1,7 @@
 import test_tabs { becomes_true, css, wait }
-import ./helpers { fly_well, open_game, play_round, point, text_of, wait_for_marks }
+import ./helpers {
+  fly_well, marks_on_landing, open_game, play_round, point, text_of, wait_for_marks,
+}
 
 with test_tabs
 
@@ -81,4 +83,21 @@ test "a practice jump doesn't count, and leaves nothing behind for the real one"
   expect text_of(tab, "hgroup p") == "K 130 m" and tab.stored(:local, "records") is none
   play_round(tab)
   expect text_of(tab, "tbody tr:last-child") == "6 You 82.0 m 130.2 130.2"
+}
+
+test "a practice after a best isn't called one, and leads back to its own round's briefing" {
+  set_time_limit(2m)
+  tab = open_game(address: "/?hill=1")
+  tab.click("Jump")
+  wait_for_marks(tab)
+  expect tab.is_visible("Your best on this hill")
+  tab.click("See the standings")
+  tab.click("Next round")
+  tab.click("Practice with a coach")
+  expect marks_on_landing(tab) == "80.5 m · Two-footed | 129.0"
+  expect tab.is_visible("Sweep further left, or sooner, for a telemark.")
+  expect not tab.is_visible("Your best on this hill")
+  tab.click("Back to the contest")
+  expect text_of(tab, ".facts dd").starts_with("2 of 3 | 12 | ")
+  expect text_of(tab, "hgroup p") == "K 130 m · your best 82.0 m"
 }

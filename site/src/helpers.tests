@@ -27,6 +27,12 @@ pub fn wait_for_marks(tab: BrowserTab) {
   expect becomes_true(40s, () => tab.count(css(".marks")) == 1)
 }
 
+// The distance and the landing, and then the points.
+pub fn marks_on_landing(tab: BrowserTab) -> Text {
+  wait_for_marks(tab)
+  text_of(tab, ".marks h2, .marks dl > :last-child dd")
+}
+
 // Jumps without touching the controls, and goes on to the standings.
 pub fn play_round(tab: BrowserTab) {
   tab.click("Jump")

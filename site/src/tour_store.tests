@@ -1,6 +1,7 @@
 import test_tabs { css }
 import ./helpers {
-  briefing_after, open_game, open_saved, play_round, progress_after, text_of, wait_for_marks,
+  briefing_after, marks_on_landing, open_game, open_saved, play_round, progress_after, text_of,
+  wait_for_marks,
 }
 
 with test_tabs
@@ -78,4 +79,22 @@ test "a tour that ends with the storage full is counted in its tab, and once the
   later = open_saved(progress_after(5, 12), address: "/?tour=5")
   later.click("See the tour's table")
   expect text_of(later, ".tally") == "2 tours finished · 0 won"
+}
+
+// An earlier version of the game wrote these, so they're never to be brought up to date.
+const old_tour = `{"id":"old","number":1,"is_at_table":false,"jumps":[{"all":[{"b":35.99999999999999,"s":18,"up":false,"t":889}],"points":1302}]}`
+const old_jump = `{"tour_id":"old","index":1,"stamp":"a","attempt":{"moves":{"all":[{"b":35.99999999999999,"s":18,"up":false,"t":661}]},"pointer":{"x":0.5157894736842106,"y":0.3375},"wants_spring":false,"owed":0.005}}`
+
+test "a tour that an earlier version saved in midair still opens, and flies on" {
+  set_time_limit(2m)
+  tab = open_game()
+  tab.store(:local, "tour", old_tour)
+  tab.store(:local, "tour.jump", old_jump)
+  tab.visit("/?tour=1")
+  expect text_of(tab, "dialog hgroup > *") == "Paused | Silver Leap, round 2 of 3"
+  expect text_of(tab, ".odometer") == "27.5 m"
+  tab.click("Fly on")
+  expect marks_on_landing(tab) == "80.5 m · Two-footed | 129.0"
+  tab.click("See the standings")
+  expect text_of(tab, "tr:has(.you) td:last-child") == "259.2"
 }

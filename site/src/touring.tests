@@ -1,7 +1,7 @@
 import test_tabs { BrowserTab, becomes_true, css, wait }
 import ./helpers {
-  briefing_after, open_game, open_saved, play_round, point, progress_after, text_of, wait_for_lip,
-  wait_for_marks, wait_for_meters,
+  briefing_after, marks_on_landing, open_game, open_saved, play_round, point, progress_after,
+  text_of, wait_for_lip, wait_for_marks, wait_for_meters,
 }
 
 with test_tabs
@@ -208,4 +208,25 @@ test "a new tour on the same hills has an id of its own, so that it's counted to
   tab.click("Give up")
   tab.click("Start a tour")
   expect saved_tour(tab).0 is not none and saved_tour(tab) != first
+}
+
+test "a jump that's reloaded in the air can be a best, which the hill's single contest shows" {
+  set_time_limit(2m)
+  tab = open_game(address: "/?tour=2")
+  tab.click("Jump")
+  wait_for_meters(tab, 20.0)
+  reload_and_fly_on(tab)
+  expect marks_on_landing(tab) == "62.5 m · Two-footed | 111.9"
+  expect tab.is_visible("Your best on this hill")
+  tab.visit("/?hill=2")
+  expect text_of(tab, "hgroup p") == "K 100 m · your best 62.5 m"
+  expect tab.is_visible("Continue the tour")
+}
+
+test "a link with a hill and a tour opens the tour, unless that's no tour's number" {
+  tab = open_game(address: "/?hill=3&tour=7")
+  expect tab.address() == "/?tour=7" and text_of(tab, ".itinerary p") == "Tour 7, hill 1 of 4"
+  tab.visit("/?hill=3&tour=0")
+  expect tab.value("Hill number") == "3" and text_of(tab, "h2") == "Lantern Hollow"
+  expect tab.is_visible("Continue the tour")
 }

@@ -1,8 +1,8 @@
 import json
 import test_tabs { BrowserTab, css, wait }
 import ./helpers {
-  about_to_land_after, briefing_after, open_game, open_saved, play_round, point, text_of,
-  wait_for_marks,
+  about_to_land_after, briefing_after, marks_on_landing, open_game, open_saved, play_round, point,
+  text_of, wait_for_marks,
 }
 
 with test_tabs
@@ -163,4 +163,22 @@ test "once there's room, each occasion saves all that a tab holds, and all that 
 
   expect saved_bests(tab) == [(4, max(held, other)), (7, 300)]
   expect counted_tours(tab) == 2 and not has_notice(tab)
+}
+
+test "a best that's held is the one to beat, and is lost in a reload before the next try" {
+  set_time_limit(2m)
+  tab = open_game(address: "/?hill=1")
+  tab.set_storage_full(true)
+  play_round(tab)
+  tab.click("Next round")
+  tab.click("Jump")
+  expect marks_on_landing(tab) == "80.5 m · Two-footed | 129.0"
+  expect not tab.is_visible("Your best on this hill")
+  tab.click("See the standings")
+  tab.click("Next round")
+  expect text_of(tab, ".facts dd").starts_with("3 of 3 | ") and has_notice(tab)
+  expect text_of(tab, "hgroup p") == "K 130 m · your best 82.0 m"
+  tab.set_storage_full(false)
+  tab.reload()
+  expect text_of(tab, "hgroup p") == "K 130 m"
 }

@@ -1,7 +1,7 @@
 import test_tabs { BrowserTab, becomes_true, css, wait }
 import ../helpers {
-  briefing_after, open_game, open_saved, play_round, point, progress_after, text_of, wait_for_marks,
-  wait_for_meters,
+  briefing_after, marks_on_landing, open_game, open_saved, play_round, point, progress_after,
+  text_of, wait_for_marks, wait_for_meters,
 }
 
 with test_tabs
@@ -122,4 +122,25 @@ test "starting a tour asks first, if another tab has started one unheard" {
   tab.store(:local, "tour", briefing_after(1).tour_text(), is_heard: false)
   tab.click("Start a tour")
   expect tab.is_visible("Give up tour 1?")
+}
+
+test "a tab that falls behind in a paused practice can leave for a single contest, which starts clean" {
+  set_time_limit(3m)
+  first = open_game(address: "/?tour=5")
+  first.click("Practice with a coach")
+  first.click("Pause")
+  expect first.count(css("dialog")) == 1
+  second = open_game(address: "/?tour=5")
+  second.click("Jump")
+  expect marks_on_landing(second) == "79.5 m · Two-footed | 128.0"
+  expect is_behind(first) and first.count(css("dialog")) == 0
+
+  first.click("Single contests")
+  expect first.address() == "/?hill=5" and first.is_visible("Continue the tour")
+  expect text_of(first, ".facts dd").starts_with("1 of 3 | 11 | ")
+  expect text_of(first, "hgroup p").ends_with(" · your best 79.5 m")
+  first.click("Jump")
+  expect marks_on_landing(first) == "79.5 m · Two-footed | 128.0"
+  expect first.is_visible("See the standings") and not first.is_visible("Your best on this hill")
+  expect not is_behind(second) and second.is_visible("Your best on this hill")
 }

@@ -1,4 +1,4 @@
-import test_tabs { BrowserTab, css, role, wait }
+import test_tabs { BrowserTab, becomes_true, css, role, wait }
 import ../helpers {
   briefing_after, open_game, open_saved, open_with_notices, point, text_of, wait_for_lip,
   wait_for_marks,
@@ -173,4 +173,25 @@ test "one Escape pauses, and the next resumes, whichever button has the mouse or
       expect tab.is_visible("Fly on") == is_paused
     }
   }
+}
+
+fn expect_escape_to_open_nothing(tab: BrowserTab) {
+  tab.press("escape")
+  expect tab.count(css("dialog")) == 0
+}
+
+test "Escape opens nothing before a jump, or once it has landed" {
+  set_time_limit(2m)
+  tab = open_game(address: "/?hill=1")
+  expect_escape_to_open_nothing(tab)
+  expect tab.is_focused("Jump")
+  tab.click("Jump")
+  expect becomes_true(40s, () => tab.count(css(".cue")) == 0)
+  expect_escape_to_open_nothing(tab)
+  expect tab.count(css(".marks")) == 0
+  wait_for_marks(tab)
+  expect_escape_to_open_nothing(tab)
+  tab.click("See the standings")
+  expect_escape_to_open_nothing(tab)
+  expect text_of(tab, "h1") == "You're 6th after round 1"
 }

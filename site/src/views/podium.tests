@@ -82,3 +82,16 @@ test "a tour counts as its last jump lands, and one that's given up doesn't coun
   tab.click("Give up")
   expect tab.stored(:local, "finished tours") == counted
 }
+
+test "a shared second place shares the second step, and leaves the third empty" {
+  set_time_limit(2m)
+  tab = open_saved(progress_after(16, 12, flier: trial_pilot), address: "/?tour=16")
+  tab.click("See the tour's table")
+  expect text_of(tab, "h1") == "You finish the tour joint 2nd"
+  expect text_of(tab, ".tally") == "1 tour finished · 0 won"
+  expect text_of(tab, "tr:has(.you) td div") == "60 | 60 | 100 | 80"
+  expect text_of(tab, "td:first-child") == "1 | 2 | 2 | 4 | 5 | 6"
+  expect text_of(tab, "td:nth-child(2)") == "Ingrid | Kenji | You | Oskar | Mateja | Tuuli"
+  expect text_of(tab, "td:last-child") == "360 | 300 | 300 | 220 | 180 | 160"
+  expect text_of(tab, ".podium li") == "1st Ingrid | 2nd Kenji You | 3rd Nobody"
+}

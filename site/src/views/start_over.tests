@@ -1,7 +1,7 @@
 import test_tabs { BrowserTab, css, wait }
 import ../helpers {
-  briefing_after, expect_to_fit, open_game, open_saved, play_round, point, progress_after, text_of,
-  wait_for_marks, wait_for_meters,
+  briefing_after, expect_to_fit, marks_on_landing, open_game, open_saved, play_round, point,
+  progress_after, text_of, wait_for_marks, wait_for_meters,
 }
 
 with test_tabs
@@ -17,12 +17,6 @@ fn agree(tab: BrowserTab) {
 fn expect_first_briefing(tab: BrowserTab, facts: Str) {
   expect text_of(tab, ".facts dd").starts_with(facts) and tab.is_focused("Jump")
   expect tab.count(css("dialog")) == 0 and not tab.is_visible("Start over")
-}
-
-// The distance and the landing, and then the points.
-fn marks_on_landing(tab: BrowserTab) -> Text {
-  wait_for_marks(tab)
-  text_of(tab, ".marks h2, .marks dl > :last-child dd")
 }
 
 test "before any jump has landed it asks nothing, and the flight sets no best" {
