@@ -1,5 +1,5 @@
 import test_tabs { BrowserTab, becomes_true, css, open_blank_tab, wait }
-import ./helpers { open_game, point, text_of, wait_for_lip }
+import ./page_helpers { open_game, point, text_of, wait_for_lip }
 
 with test_tabs
 

@@ -1,5 +1,5 @@
 import test_tabs { becomes_true, css, wait }
-import ./helpers {
+import ./page_helpers {
   fly_well, marks_on_landing, open_game, play_round, point, text_of, wait_for_marks,
 }
 

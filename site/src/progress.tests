@@ -1,5 +1,5 @@
-import ./helpers { progress_after }
-import ./rules/helpers as venues { moves_of }
+import ./page_helpers { progress_after }
+import ./rules/flight_helpers { moves_of }
 import ./rules/jury { trial_pilot }
 
 fn read_back(kept: Progress) -> Progress? { Progress.read(kept.tour_text(), kept.jump_text("a")) }

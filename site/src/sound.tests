@@ -1,5 +1,5 @@
 import test_tabs { role, wait }
-import ./helpers { open_game, wait_for_lip }
+import ./page_helpers { open_game, wait_for_lip }
 import ./rules/contest { Contest }
 import ./rules/hill { Hill }
 import ./rules/pilot { Pilot }

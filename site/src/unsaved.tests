@@ -1,6 +1,6 @@
 import json
 import test_tabs { BrowserTab, css, wait }
-import ./helpers {
+import ./page_helpers {
   about_to_land_after, briefing_after, marks_on_landing, open_game, open_saved, play_round, point,
   text_of, wait_for_marks,
 }

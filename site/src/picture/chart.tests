@@ -1,4 +1,4 @@
-import ../rules/helpers { Drifter, Hand, Venue }
+import ../rules/flight_helpers { Drifter, Hand, Venue }
 import ../rules/jump { Jump }
 import ../rules/jury { trial_pilot }
 import ../rules/pilot { Pilot }

@@ -1,6 +1,6 @@
 import ../rules/contest { Contest }
 import ../rules/distance { Distance }
-import ../rules/helpers { Hand }
+import ../rules/flight_helpers { Hand }
 import ../rules/hill { Hill, HillNumber }
 
 test "an axis has round ticks that fit it" {

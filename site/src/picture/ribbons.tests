@@ -1,4 +1,4 @@
-import ../rules/helpers { Hand, Venue }
+import ../rules/flight_helpers { Hand, Venue }
 import ../rules/wing { Surface }
 
 // The furthest that the nearest ribbon strays from its place beside a level wing.

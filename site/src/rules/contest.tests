@@ -1,5 +1,5 @@
 import ./flight { Conditions }
-import ./helpers { Hand, Pose }
+import ./flight_helpers { Hand, Pose }
 import ./hill { HillNumber }
 import ./pilot { Pilot }
 

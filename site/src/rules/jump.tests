@@ -1,4 +1,4 @@
-import ./helpers { Hand, Venue }
+import ./flight_helpers { Hand, Venue }
 import ./jumpers { Jumper, rival_pilots }
 
 // Lays a tape along the snow in short, straight pieces.

@@ -1,4 +1,4 @@
-import ./helpers { Hand, Venue, fly_untouched, moves_of }
+import ./flight_helpers { Hand, Venue, fly_untouched, moves_of }
 import ./jury
 
 test "a jump that's saved at any tick comes back the same" (venue: Venue, hand: Hand, ticks: u16) {

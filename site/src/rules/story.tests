@@ -1,5 +1,5 @@
 import ./flight { Control }
-import ./helpers { Drifter, Hand, Venue }
+import ./flight_helpers { Drifter, Hand, Venue }
 import ./hill { Hill }
 import ./jumpers { Jumper }
 import ./pilot { Pilot }

@@ -1,5 +1,5 @@
 import ./flight { Conditions }
-import ./helpers { Drifter, fly_untouched }
+import ./flight_helpers { Drifter, fly_untouched }
 import ./jury { trial_pilot }
 import ./pilot { Pilot }
 

@@ -1,5 +1,5 @@
 import test_tabs { css }
-import ../helpers { open_game, play_round, point, text_of, wait_for_marks }
+import ../page_helpers { open_game, play_round, point, text_of, wait_for_marks }
 
 with test_tabs
 

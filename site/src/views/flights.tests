@@ -1,5 +1,5 @@
 import test_tabs { BrowserTab, css, in_row, wait }
-import ../helpers { fly_well, open_game, play_round, text_of }
+import ../page_helpers { fly_well, open_game, play_round, text_of }
 
 with test_tabs
 

@@ -1,10 +1,10 @@
 import test_tabs { BoundingBox, BrowserTab, becomes_true, css, open_blank_tab, wait }
 import ../aim { Aim }
-import ../helpers { open_with_notices, text_of, wait_for_marks }
+import ../page_helpers { open_with_notices, text_of, wait_for_marks }
 import ../picture/camera { Camera }
 import ../picture/figure
 import ../rules/contest { Contest }
-import ../rules/helpers as venues { Hand, Venue, fly_untouched }
+import ../rules/flight_helpers { Hand, Venue, fly_untouched }
 import ../rules/hill { Hill }
 import ../rules/vector { Vector }
 import ./stage { jump_framing }

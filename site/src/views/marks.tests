@@ -1,5 +1,5 @@
 import test_tabs { css }
-import ../helpers { expect_to_fit, open_game, text_of, wait_for_marks }
+import ../page_helpers { expect_to_fit, open_game, text_of, wait_for_marks }
 
 with test_tabs
 

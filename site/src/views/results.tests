@@ -1,5 +1,5 @@
 import test_tabs { BrowserTab, becomes_true, css, wait }
-import ../helpers { open_game, text_of, wait_for_marks }
+import ../page_helpers { open_game, text_of, wait_for_marks }
 import ../rules/hill { Hill }
 import ../rules/jumpers { rival_pilots }
 import ../rules/pilot { Pilot }

@@ -1,5 +1,5 @@
 import test_tabs { BrowserTab, TestColor, becomes_true, css, wait }
-import ../helpers { fly_well, open_game, point, text_of, wait_for_lip, wait_for_marks }
+import ../page_helpers { fly_well, open_game, point, text_of, wait_for_lip, wait_for_marks }
 
 with test_tabs
 

@@ -2,10 +2,10 @@
 // one earns just that, and then repeats its moves on the page.
 import test_tabs { BrowserTab, css, wait }
 import ../aim { Aim }
-import ../helpers { open_game, point, text_of, wait_for_marks }
+import ../page_helpers { open_game, point, text_of, wait_for_marks }
 import ../playback { Playback }
 import ../rules/flight { Conditions, Control }
-import ../rules/helpers as venues { Venue }
+import ../rules/flight_helpers { Venue }
 import ../rules/pilot { Pilot }
 import ../rules/scoring { Tenths }
 

@@ -1,5 +1,5 @@
 import test_tabs { BrowserTab, css, wait }
-import ../helpers {
+import ../page_helpers {
   briefing_after, expect_to_fit, open_saved, play_round, progress_after, text_of, wait_for_marks,
 }
 import ../rules/hill { Hill }

@@ -1,5 +1,7 @@
 import test_tabs { BrowserTab, css, wait }
-import ../helpers { briefing_after, open_game, open_saved, play_round, progress_after, text_of }
+import ../page_helpers {
+  briefing_after, open_game, open_saved, play_round, progress_after, text_of,
+}
 import ../rules/jury { trial_pilot }
 
 with test_tabs

@@ -2,7 +2,7 @@
 import test_tabs { BrowserTab, becomes_true, css, open_blank_tab, wait }
 import ./aim
 import ./progress { Attempt, Progress }
-import ./rules/helpers as venues { moves_of }
+import ./rules/flight_helpers { moves_of }
 import ./rules/hill { HillNumber }
 import ./rules/pilot { Pilot }
 
