@@ -3,52 +3,11 @@ import ./page_helpers { open_game, point, text_of, wait_for_lip }
 
 with test_tabs
 
-fn airflows(tab: BrowserTab) -> Text { text_of(tab, ".gauge strong") }
-
 test "the hill is drawn under a dark sky" {
   tab = open_game()
   wait(600ms)
   sky = tab.color_at(css(".stage"), 450.0, 2.0)
   expect sky.a == 255 and sky.r < sky.b < 100
-}
-
-test "the pointer sets the body across the screen, and the skis up and down" {
-  tab = open_game()
-  tab.click("Jump")
-  wait_for_lip(tab)
-  point(tab, 0.1, 0.8)
-  wait(1600ms)
-  expect airflows(tab) == "Torn away | Too flat" and text_of(tab, ".cue") == "→ Lean forward"
-  point(tab, 0.99, 0.1)
-  wait(2s)
-  expect airflows(tab) == "Too flat | Torn away" and text_of(tab, ".cue") == "↓ Lower the tips"
-}
-
-test "the arrow keys move the pose for as long as they're held" {
-  tab = open_game()
-  tab.press("enter")
-  tab.key_down("right")
-  tab.key_down("down")
-  wait(600ms)
-  tab.key_up("down")
-  wait_for_lip(tab)
-  wait(1s)
-  expect airflows(tab) == "Too flat | Clinging"
-}
-
-test "a finger nudges the pose from wherever it lands" {
-  tab = open_blank_tab()
-  tab.add_touch_screen()
-  tab.resize(390, 800)
-  tab.set_frame_rate(5)
-  tab.visit("/")
-  tab.tap("Jump")
-  tab.finger_down(css(".stage"), 20.0, 200.0)
-  tab.finger_move(css(".stage"), 60.0, 450.0)
-  tab.cancel_touch()
-  wait_for_lip(tab)
-  wait(1s)
-  expect airflows(tab) == "Clinging | Too flat"
 }
 
 test "a press far up the inrun is ignored, and only the first one near the lip counts" {

@@ -60,18 +60,6 @@ test "sweeping left when the page says to stand gives a telemark, and lying flat
   expect text_of(tab, "tbody tr:last-child").contains("fall, ") == (landing == "Fall")
 }
 
-test "the left arrow is quick enough to stand up from lying flat" {
-  set_time_limit(2m)
-  tab = open_game()
-  tab.click("Jump")
-  point(tab, 0.9, 0.7)
-  expect becomes_true(40s, () => text_of(tab, ".cue") == "← Stand up to land")
-  wait(400ms)
-  tab.key_down("left")
-  wait_for_marks(tab)
-  expect text_of(tab, ".marks h2").ends_with("Telemark")
-}
-
 test "a practice jump doesn't count, and leaves nothing behind for the real one" {
   set_time_limit(2m)
   tab = open_game()

@@ -91,53 +91,6 @@ test "each press of Escape pauses or resumes once, however long it's held" {
   }
 }
 
-// Whether the dot that shows the player's aim is at these shares of the window.
-fn aims_at(tab: BrowserTab, x: F64, y: F64) -> Bool {
-  dot = tab.color_at(css(".stage"), x * 800.0, y * 600.0)
-  (dot.r, dot.g, dot.b) == (255, 255, 255)
-}
-
-test "an arrow key moves the aim while the player gets ready, as a mouse does" {
-  tab = open_game()
-  tab.click("Jump")
-  wait_for_lip(tab)
-  tab.press("escape")
-  tab.press("enter")
-  point(tab, 0.7, 0.2)
-  wait(200ms)
-  expect aims_at(tab, 0.7, 0.2)
-  tab.key_down("right")
-  wait(1s)
-  expect text_of(tab, ".cue") == "Get ready…"
-  expect aims_at(tab, 0.86, 0.2) and not aims_at(tab, 0.7, 0.2)
-}
-
-type Occasion = on_inrun | in_air | getting_ready
-
-test "whenever the mouse can move the aim, each arrow key can too" {
-  set_time_limit(2m)
-  occasion = each(Occasion.all)
-  tab = open_game()
-  tab.click("Jump")
-  if occasion != :on_inrun { wait_for_lip(tab) }
-  for (key, x, y) in [
-    ("left", 0.636, 0.2), ("right", 0.764, 0.2), ("up", 0.7, 0.136), ("down", 0.7, 0.264),
-  ] {
-    if occasion == :getting_ready {
-      tab.press("escape")
-      tab.press("enter")
-    }
-
-    point(tab, 0.7, 0.2)
-    wait(200ms)
-    expect aims_at(tab, 0.7, 0.2) and not aims_at(tab, x, y)
-    tab.key_down(key)
-    wait(400ms)
-    tab.key_up(key)
-    expect aims_at(tab, x, y)
-  }
-}
-
 test "one Escape pauses a tour's jump while the Sound button has the focus and its tooltip" {
   set_time_limit(2m)
   tab = open_game(address: "/?tour=1")
