@@ -1,4 +1,4 @@
-import test_tabs { BrowserTab, becomes_true, css, open_blank_tab, wait }
+import test_tabs { css, wait }
 import ./page_helpers { open_game, point, text_of, wait_for_lip }
 
 with test_tabs

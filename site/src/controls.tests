@@ -1,4 +1,4 @@
-import test_tabs { BrowserTab, becomes_true, css, open_blank_tab, wait }
+import test_tabs { BrowserTab, becomes_true, css, wait }
 import ./page_helpers { open_game, point, text_of, wait_for_lip, wait_for_marks }
 
 with test_tabs
@@ -18,11 +18,7 @@ test "the pointer sets the body across the screen, and the skis up and down" {
 }
 
 test "a finger nudges the pose from wherever it lands" {
-  tab = open_blank_tab()
-  tab.add_touch_screen()
-  tab.resize(390, 800)
-  tab.set_frame_rate(5)
-  tab.visit("/")
+  tab = open_game(width: 390, height: 800, has_touch: true)
   tab.tap("Jump")
   tab.finger_down(css(".stage"), 20.0, 200.0)
   tab.finger_move(css(".stage"), 60.0, 450.0)

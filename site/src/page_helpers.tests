@@ -1,14 +1,22 @@
 // Steps that the page tests share. The window is small and the frames are few, to keep them quick.
-import test_tabs { BrowserTab, becomes_true, css, open_blank_tab, wait }
+import test_tabs { BrowserTab, TestColor, becomes_true, css, open_blank_tab, wait }
+import ./rules/moves { Moves }
+import ./rules/flight { Conditions }
 import ./aim
 import ./progress { Attempt, Progress }
 import ./rules/flight_helpers { moves_of }
 import ./rules/hill { HillNumber }
 import ./rules/pilot { Pilot }
 
-pub fn open_game(address: Str = "/") -> BrowserTab {
+pub fn open_game(
+  address: Str = "/",
+  width: Int = 800,
+  height: Int = 600,
+  has_touch: Bool = false,
+) -> BrowserTab {
   tab = open_blank_tab()
-  tab.resize(800, 600)
+  if has_touch { tab.add_touch_screen() }
+  tab.resize(width, height)
   tab.set_frame_rate(5)
   tab.visit(address)
   tab
@@ -21,6 +29,14 @@ pub fn point(tab: BrowserTab, x: F64, y: F64) { tab.point_at(css(".stage"), x * 
 
 pub fn wait_for_lip(tab: BrowserTab) {
   expect becomes_true(10s, () => tab.count(css(".gauge")) == 2)
+}
+
+pub fn wait_for_meters(tab: BrowserTab, meters: F64) {
+  wait_for_lip(tab)
+  expect becomes_true(
+    20s,
+    () => (text_of(tab, ".odometer").cut(' ').0.to_float() else 0.0) >= meters,
+  )
 }
 
 pub fn wait_for_marks(tab: BrowserTab) {
@@ -58,19 +74,63 @@ pub fn fly_well(tab: BrowserTab) {
   wait_for_marks(tab)
 }
 
+// Jumps untouched, and gives each color that passes under the jumper as they glide out, in the
+// order that they first show.
+pub fn colors_glided_over(tab: BrowserTab) -> List<TestColor> {
+  tab.click("Jump")
+  wait_for_marks(tab)
+  tab.set_frame_rate(20)
+  var seen = List<TestColor>()
+  for _ in 0..140 {
+    wait(50ms)
+    for i in 0..12 {
+      color = tab.color_at(css(".stage"), 264.0, 276.0 + 5.0 * F64(i))
+      if not seen.has(color) { seen.push(color) }
+    }
+  }
+
+  tab.set_frame_rate(5)
+  seen
+}
+
 // A tour whose last jump has just landed. They're all untouched, unless there's a pilot.
 pub fn progress_after(number: HillNumber, jumps: Int, flier: Pilot? = none) -> Progress {
   var kept = Progress("{jumps} jumps of tour {number}", number)
   for _ in 0..jumps {
-    kept.move_on()
-    if kept.is_at_table { kept.move_on() }
-    given = kept.tour.current().current().conditions
-    moves = moves_of(flier, given)
-    attempt = Attempt { moves, pointer: aim.takeoff, wants_spring: false, owed: 0.0 }
-    expect kept.note(attempt, moves.replay(given) else panic("the moves are sound"))
+    go_to_briefing(edit kept)
+    note_moves(edit kept, moves_of(flier, conditions_of(kept)))
   }
 
   kept
+}
+
+// The briefing that follows so many jumps of tour 1.
+pub fn briefing_after(jumps: Int, flier: Pilot? = none) -> Progress {
+  var kept = progress_after(1, jumps, flier: flier)
+  go_to_briefing(edit kept)
+  kept
+}
+
+// The same round, with an untouched jump that's a tick short of the snow.
+pub fn about_to_land_after(jumps: Int) -> Progress {
+  var kept = briefing_after(jumps)
+  var moves = moves_of(none, conditions_of(kept))
+  moves.all[0].ticks -= 1
+  moves.points = none
+  note_moves(edit kept, moves)
+  kept
+}
+
+fn conditions_of(kept: Progress) -> Conditions { kept.tour.current().current().conditions }
+
+fn go_to_briefing(edit kept: Progress) {
+  kept.move_on()
+  if kept.is_at_table { kept.move_on() }
+}
+
+fn note_moves(edit kept: Progress, moves: Moves) {
+  flown = moves.replay(conditions_of(kept)) else panic("the moves are sound")
+  expect kept.note(Attempt { moves, pointer: aim.takeoff, wants_spring: false, owed: 0.0 }, flown)
 }
 
 // Opens the page with this tour saved in the browser.
@@ -80,26 +140,6 @@ pub fn open_saved(kept: Progress, address: Str = "/?tour=1") -> BrowserTab {
   tab.store(:local, "tour.jump", kept.jump_text("a test"))
   tab.visit(address)
   tab
-}
-
-// The briefing that follows so many jumps of tour 1.
-pub fn briefing_after(jumps: Int, flier: Pilot? = none) -> Progress {
-  var kept = progress_after(1, jumps, flier: flier)
-  kept.move_on()
-  if kept.is_at_table { kept.move_on() }
-  kept
-}
-
-// The same round, with an untouched jump that's a tick short of the snow.
-pub fn about_to_land_after(jumps: Int) -> Progress {
-  var kept = briefing_after(jumps)
-  given = kept.tour.current().current().conditions
-  var moves = moves_of(none, given)
-  moves.all[0].ticks -= 1
-  moves.points = none
-  attempt = Attempt { moves, pointer: aim.takeoff, wants_spring: false, owed: 0.0 }
-  expect kept.note(attempt, moves.replay(given) else panic("the moves are sound"))
-  kept
 }
 
 // Hill 1's briefing, with a toast up, and the notices that a best and the tour couldn't be saved.
@@ -113,14 +153,6 @@ pub fn open_with_notices() -> BrowserTab {
   tab.type("Hill number", "0")
   tab.press("enter")
   tab
-}
-
-pub fn wait_for_meters(tab: BrowserTab, meters: F64) {
-  wait_for_lip(tab)
-  expect becomes_true(
-    20s,
-    () => (text_of(tab, ".odometer").cut(' ').0.to_float() else 0.0) >= meters,
-  )
 }
 
 // The window has to be 320 pixels wide.

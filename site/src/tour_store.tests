@@ -1,4 +1,4 @@
-import test_tabs { css }
+import test_tabs
 import ./page_helpers {
   briefing_after, marks_on_landing, open_game, open_saved, play_round, progress_after, text_of,
   wait_for_marks,

@@ -1,13 +1,10 @@
-import ./hill { Gate, Hill, HillNumber }
+import ./flight_helpers { Venue }
+import ./hill { Gate, HillNumber }
 import ./scoring { Outcome }
-import ./wind { Wind }
 
-fn conditions_on(number: HillNumber, gate: Gate = 12) -> Conditions {
-  hill = Hill.numbered(number)
-  Conditions { hill, gate, wind: Wind.for_round(hill, 0) }
+fn outcome(pilot: Pilot) -> Outcome {
+  pilot.fly(Venue { number: 1 }.conditions()).outcome else panic("no landing")
 }
-
-fn outcome(pilot: Pilot) -> Outcome { pilot.fly(conditions_on(1)).outcome else panic("no landing") }
 
 test "the landing depends on how soon the jumper stands up" {
   expect outcome(Pilot { margin: 5.0, stands_at: 0.3 }).landing == :telemark
@@ -31,7 +28,7 @@ test "however wildly it's flown, a jump comes down on the hill within ten second
   gate: Gate,
   poses: List<(i8, i8, Bool)>,
 ) {
-  var flown = Jump(conditions_on(number, gate: gate))
+  var flown = Jump(Venue { number, gate }.conditions())
   var ticks_in_air = 0
   while flown.outcome is none {
     (body, skis, springs) = poses.get(ticks_in_air / 20) else (30, 10, false)

@@ -1,7 +1,7 @@
 import test_tabs { BrowserTab, becomes_true, css, wait }
 import ../page_helpers {
-  briefing_after, marks_on_landing, open_game, open_saved, play_round, point, progress_after,
-  text_of, wait_for_marks, wait_for_meters,
+  briefing_after, marks_on_landing, open_game, open_saved, play_round, progress_after, text_of,
+  wait_for_marks, wait_for_meters,
 }
 
 with test_tabs

@@ -1,5 +1,5 @@
-import test_tabs { css }
-import ../page_helpers { open_game, play_round, point, text_of, wait_for_marks }
+import test_tabs
+import ../page_helpers { open_game, play_round, text_of }
 
 with test_tabs
 

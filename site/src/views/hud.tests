@@ -1,6 +1,6 @@
-import test_tabs { BoundingBox, BrowserTab, becomes_true, css, open_blank_tab, wait }
+import test_tabs { BoundingBox, BrowserTab, becomes_true, css, wait }
 import ../aim { Aim }
-import ../page_helpers { open_with_notices, text_of, wait_for_marks }
+import ../page_helpers { open_game, open_with_notices, text_of, wait_for_marks }
 import ../picture/camera { Camera }
 import ../picture/figure
 import ../rules/contest { Contest }
@@ -15,11 +15,7 @@ with test_tabs
 test "no cue touches a button or leaves the window, from the gate to the snow" {
   set_time_limit(3m)
   (width, has_touch) = each((320, true), (390, false), (420, true))
-  tab = open_blank_tab()
-  if has_touch { tab.add_touch_screen() }
-  tab.resize(width, 500)
-  tab.set_frame_rate(5)
-  tab.visit("/")
+  tab = open_game(width: width, height: 500, has_touch: has_touch)
   tab.press("enter")
   var seen = Set<Text>()
   while tab.count(css(".cue")) == 1 {
@@ -33,15 +29,6 @@ test "no cue touches a button or leaves the window, from the gate to the snow" {
   // These are the longest, and the one in large type.
   expect seen.has("Click, tap or press Space at the lip")
   expect seen.has("↘ Lean forward and lower the tips") and seen.has("← Stand up to land")
-}
-
-fn open_on_touch_screen(width: Int, height: Int) -> BrowserTab {
-  tab = open_blank_tab()
-  tab.add_touch_screen()
-  tab.resize(width, height)
-  tab.set_frame_rate(5)
-  tab.visit("/?hill=1")
-  tab
 }
 
 // ribbons.tests shows that the jumper and the ribbons stay within this reach of the boots.
@@ -82,7 +69,7 @@ test "on a phone held sideways, the jumper and the ring show all the way down to
   (width, height) = each((844, 340), (568, 320))
   given = Contest(Hill.numbered(1)).current().conditions
   rings = fly_untouched(given).past.map(motion => Aim.advised(motion, given))
-  tab = open_on_touch_screen(width, height)
+  tab = open_game(address: "/?hill=1", width: width, height: height, has_touch: true)
   tab.tap("Practice with a coach")
   for words in ["↘ Lean forward and lower the tips", "← Stand up to land"] {
     expect becomes_true(20s, () => text_of(tab, ".cue") == words)

@@ -1,7 +1,6 @@
 import test_tabs { BrowserTab, becomes_true, css, role, wait }
 import ../page_helpers {
-  briefing_after, open_game, open_saved, open_with_notices, point, text_of, wait_for_lip,
-  wait_for_marks,
+  briefing_after, open_game, open_saved, open_with_notices, text_of, wait_for_lip, wait_for_marks,
 }
 
 with test_tabs

@@ -1,6 +1,6 @@
-import test_tabs { BrowserTab, css, wait }
+import test_tabs { css }
 import ../page_helpers {
-  briefing_after, open_game, open_saved, play_round, progress_after, text_of, wait_for_marks,
+  briefing_after, open_game, open_saved, progress_after, text_of, wait_for_marks,
 }
 import ../rules/jury { trial_pilot }
 import ../rules/pilot { Pilot }

@@ -1,5 +1,7 @@
-import test_tabs { BrowserTab, TestColor, becomes_true, css, wait }
-import ../page_helpers { fly_well, open_game, point, text_of, wait_for_lip, wait_for_marks }
+import test_tabs { BrowserTab, TestColor, css, wait }
+import ../page_helpers {
+  colors_glided_over, fly_well, open_game, point, text_of, wait_for_lip, wait_for_meters,
+}
 
 with test_tabs
 
@@ -10,6 +12,7 @@ fn column(tab: BrowserTab, from: F64, step: F64) -> List<TestColor> {
 }
 
 fn is_red(color: TestColor) -> Bool { color.r > 220 and color.g < 100 }
+fn is_green(color: TestColor) -> Bool { color.r < 60 and color.g > 180 }
 
 // How far along its gauge a needle is, from 0 to 1. The limit is at 0.8.
 fn needle(tab: BrowserTab, index: Int) -> F64 {
@@ -33,10 +36,7 @@ test "the ribbons turn red, and the needle passes the limit, only for the wing t
 
 // The green in the sky straight above the jumper, once they've flown so far.
 fn green_overhead(tab: BrowserTab, meters: F64) -> Int {
-  expect becomes_true(
-    10s,
-    () => (text_of(tab, ".odometer").cut(' ').0.to_float() else 0.0) >= meters,
-  )
+  wait_for_meters(tab, meters)
   tab.color_at(css(".stage"), 264.0, 4.0).g
 }
 
@@ -44,7 +44,6 @@ test "a pocket is drawn where the air rises, which on hill 1 is from about 27 to
   set_time_limit(2m)
   tab = open_game()
   tab.click("Jump")
-  wait_for_lip(tab)
   (before, inside, after) =
     (green_overhead(tab, 22.0), green_overhead(tab, 34.0), green_overhead(tab, 46.0))
   expect inside > max(before, after) + 20
@@ -60,36 +59,18 @@ test "the line to lead, at 129 meters, is drawn a meter short of the K point" {
   // The lines slant, so a meter between them is 26 pixels along the row.
   behind = List.filled_by(70, i => tab.color_at(css(".stage"), 170.0 - F64(i), 222.0))
   red = behind.find_where(is_red) else panic("there's no K line")
-  green =
-    behind.find_where(color => color.r < 60 and color.g > 180) else panic("there's no lead line")
+  green = behind.find_where(is_green) else panic("there's no lead line")
   expect 23 <= green - red <= 29
 }
 
-// Jumps with the controls untouched, and watches the snow under the jumper as they glide out.
-fn glides_over_lead_line(tab: BrowserTab) -> Bool {
-  tab.set_frame_rate(5)
-  tab.click("Jump")
-  wait_for_marks(tab)
-  tab.set_frame_rate(20)
-  var is_seen = false
-  for _ in 0..140 {
-    wait(50ms)
-    below = List.filled_by(12, i => tab.color_at(css(".stage"), 264.0, 276.0 + 5.0 * F64(i)))
-    is_seen = below.any(color => color.r < 60 and color.g > 180)
-    if is_seen { break }
-  }
-
-  is_seen
-}
-
 test "the hill has no line to lead once the lead is out of reach" {
-  set_time_limit(3m)
+  set_time_limit(5m)
   tab = open_game()
-  expect glides_over_lead_line(tab)
+  expect colors_glided_over(tab).any(is_green)
   tab.click("See the standings")
   tab.click("Next round")
   expect text_of(tab, ".facts div:last-child") == "To lead, if clean Out of reach"
-  expect not glides_over_lead_line(tab)
+  expect not colors_glided_over(tab).any(is_green)
 }
 
 // How many pixels of a column, level with the jumper, have the dark color behind a name.

@@ -1,6 +1,7 @@
-import test_tabs { BrowserTab, css, wait }
+import test_tabs { TestColor, css }
 import ../page_helpers {
-  briefing_after, expect_to_fit, open_saved, play_round, progress_after, text_of, wait_for_marks,
+  briefing_after, colors_glided_over, expect_to_fit, open_saved, play_round, progress_after,
+  text_of,
 }
 import ../rules/hill { Hill }
 import ../rules/jury { trial_pilot }
@@ -8,28 +9,8 @@ import ../rules/pilot { Pilot }
 
 with test_tabs
 
-// Jumps untouched, and gives the lines that pass under the jumper as they glide out, in order.
-fn lines_crossed(tab: BrowserTab) -> List<Text> {
-  tab.click("Jump")
-  wait_for_marks(tab)
-  tab.set_frame_rate(20)
-  var seen = List<Text>()
-  for _ in 0..140 {
-    wait(50ms)
-    for i in 0..8 {
-      color = tab.color_at(css(".stage"), 264.0, 276.0 + 5.0 * F64(i))
-      name = match (color.r, color.g, color.b) {
-        (155, 77, 255) => "tour"
-        (25, 201, 107) => "lead"
-        else => continue
-      }
-
-      if not seen.has(name) { seen.push(name) }
-    }
-  }
-
-  seen
-}
+const tour_line = TestColor { r: 155, g: 77, b: 255, a: 255 }
+const lead_line = TestColor { r: 25, g: 201, b: 107, a: 255 }
 
 test "the last briefing says what wins the tour, and the hill has a line there" {
   set_time_limit(3m)
@@ -37,7 +18,8 @@ test "the last briefing says what wins the tour, and the hill has a line there" 
   expect text_of(tab, ".itinerary b") == "You're joint 1st, with 260 points"
   expect text_of(tab, ".facts div:last-child") == "To lead, if clean 135.5 m"
   expect text_of(tab, ".target") == "To win the tour, if clean 122.0 m"
-  expect lines_crossed(tab) == ["tour", "lead"]
+  lines = [tour_line, lead_line]
+  expect colors_glided_over(tab).filter(color => lines.has(color)) == lines
 }
 
 test "there's no line when the tour is out of reach, or when any jump wins it" {
@@ -45,7 +27,7 @@ test "there's no line when the tour is out of reach, or when any jump wins it" {
   (flier, label) = each((none, "Out of reach"), (some(Pilot { margin: 1.0 }), "Any jump"))
   tab = open_saved(briefing_after(11, flier: flier))
   expect text_of(tab, ".target dd") == label
-  expect not lines_crossed(tab).has("tour")
+  expect not colors_glided_over(tab).has(tour_line)
 }
 
 test "no earlier briefing says what wins the tour" {
