@@ -1,6 +1,6 @@
 import test_tabs { becomes_true, css, wait }
 import ./page_helpers {
-  fly_well, marks_on_landing, open_game, play_round, point, text_of, wait_for_marks,
+  fly_well, hill_1_table, marks_on_landing, open_game, play_round, point, text_of, wait_for_marks,
 }
 
 with test_tabs
@@ -21,15 +21,7 @@ test "a contest runs for three rounds, and its totals add up" {
   tab.click("Next round")
   play_round(tab)
   expect text_of(tab, "h1") == "You finish 6th" and not tab.is_visible("Next round")
-  expect tab.texts(css("tbody tr")) == [
-    "1 Ingrid 132.0 m 188.0 131.0 m 191.0 133.5 m 193.5 572.5",
-    "2 Oskar 128.5 m 188.5 126.5 m 185.0 128.5 m 187.9 561.4",
-    "3 Kenji 128.0 m 186.8 128.5 m 182.7 126.5 m 183.5 553.0",
-    "4 Mateja 120.5 m 176.5 114.0 m 170.0 119.5 m 179.5 526.0",
-    "5 Tuuli 106.5 m 166.5 101.5 m 161.5 103.0 m 163.0 491.0",
-    "6 You 82.0 m 130.2 80.5 m 129.0 79.0 m 127.2 386.4",
-  ]
-
+  expect tab.texts(css("tbody tr")) == hill_1_table
   tab.click("Play again")
   expect text_of(tab, ".facts dd") == "1 of 3 | 13 | 0.1 m/s ahead | 129.0 m"
 }

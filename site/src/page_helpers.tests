@@ -93,6 +93,26 @@ pub fn colors_glided_over(tab: BrowserTab) -> List<TestColor> {
   seen
 }
 
+// What an untouched contest on hill 1 ends with.
+pub const hill_1_table: List<Text> = [
+  "1 Ingrid 132.0 m 188.0 131.0 m 191.0 133.5 m 193.5 572.5",
+  "2 Oskar 128.5 m 188.5 126.5 m 185.0 128.5 m 187.9 561.4",
+  "3 Kenji 128.0 m 186.8 128.5 m 182.7 126.5 m 183.5 553.0",
+  "4 Mateja 120.5 m 176.5 114.0 m 170.0 119.5 m 179.5 526.0",
+  "5 Tuuli 106.5 m 166.5 101.5 m 161.5 103.0 m 163.0 491.0",
+  "6 You 82.0 m 130.2 80.5 m 129.0 79.0 m 127.2 386.4",
+]
+
+// The bests as they're saved, around entries such as "[1,248]". It's written out by hand, so that
+// the tests fail if the page stops reading what's in players' browsers.
+pub fn bests_text(entries: [Str]) -> Text { `{"half_meters_by_hill":[` + entries.join(",") + "]}" }
+
+// Saves bests as another tab would. Each is a hill's number and a count of half meters.
+pub fn store_bests(tab: BrowserTab, bests: [(Int, Int)], is_heard: Bool = true) {
+  entries = bests.map(((hill, half_meters)) => "[{hill},{half_meters}]")
+  tab.store(:local, "records", bests_text(entries), is_heard: is_heard)
+}
+
 // A tour whose last jump has just landed. They're all untouched, unless there's a pilot.
 pub fn progress_after(number: HillNumber, jumps: Int, flier: Pilot? = none) -> Progress {
   var kept = Progress("{jumps} jumps of tour {number}", number)

@@ -1,5 +1,7 @@
 import test_tabs { css }
-import ./page_helpers { open_game, play_round, point, text_of, wait_for_marks }
+import ./page_helpers {
+  bests_text, open_game, play_round, point, store_bests, text_of, wait_for_marks,
+}
 
 // With few hills, a damaged entry often has the same one as a sound entry.
 type FewHills = Int where 1 <= it <= 4
@@ -20,8 +22,6 @@ table written(damage: Damage) -> Str {
   :missing   => "null"
 }
 
-fn saved_text(entries: [Str]) -> Text { `{"half_meters_by_hill":[` + entries.join(",") + "]}" }
-
 test "each hill has its longest sound best, whatever is saved beside it" (entries: List<Entry>) {
   var expected = Map<Int, HalfMeters>(), texts = List<Text>()
   for entry in entries {
@@ -35,12 +35,12 @@ test "each hill has its longest sound best, whatever is saved beside it" (entrie
     }
   }
 
-  expect read_records(saved_text(texts))?.half_meters_by_hill == expected
+  expect read_records(bests_text(texts))?.half_meters_by_hill == expected
 }
 
 test "the ends of both ranges are kept, and a step past them is passed over" {
-  text = saved_text(["[0,5]", "[1,0]", "[2,-1]", "[3,2001]", "[9999,2000]", "[10000,5]"])
-  expect read_records(text).map(it => json.encode(it)) == saved_text(["[1,0]", "[9999,2000]"])
+  text = bests_text(["[0,5]", "[1,0]", "[2,-1]", "[3,2001]", "[9999,2000]", "[10000,5]"])
+  expect read_records(text).map(it => json.encode(it)) == bests_text(["[1,0]", "[9999,2000]"])
 }
 
 test "bests read back as they were saved" (bests: List<(HillNumber, HalfMeters)>) {
@@ -71,8 +71,8 @@ test "only a longer jump that's landed is a new best" with test_tabs {
   set_time_limit(3m)
   (half_meters, falls, is_best) = each((163, false, true), (164, false, false), (10, true, false))
   tab = open_game()
-  before = `{"half_meters_by_hill":[[1,` + "{half_meters}" + `]]}`
-  tab.store(:local, "records", before)
+  store_bests(tab, [(1, half_meters)])
+  before = tab.stored(:local, "records")
   tab.click("Jump")
   if falls { point(tab, 0.99, 0.99) }
   wait_for_marks(tab)
@@ -98,7 +98,7 @@ test "one damaged best is passed over, and the others are kept through a later s
     with test_tabs {
   set_time_limit(2m)
   tab = open_game()
-  tab.store(:local, "records", `{"half_meters_by_hill":[[1,248],[7,300],[9,-20]]}`)
+  store_bests(tab, [(1, 248), (7, 300), (9, -20)])
   tab.visit("/?hill=9")
   expect not text_of(tab, "hgroup p").contains("your best")
   tab.visit("/?hill=1")

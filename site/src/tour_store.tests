@@ -1,7 +1,7 @@
 import test_tabs
 import ./page_helpers {
-  briefing_after, marks_on_landing, open_game, open_saved, play_round, progress_after, text_of,
-  wait_for_marks,
+  briefing_after, marks_on_landing, open_game, open_saved, play_round, progress_after, store_bests,
+  text_of, wait_for_marks,
 }
 
 with test_tabs
@@ -13,7 +13,7 @@ test "a tour that's cut short is set aside, and spoils neither the bests nor the
   set_time_limit(3m)
   key = each("tour", "tour.jump")
   tab = open_saved(progress_after(1, 12))
-  tab.store(:local, "records", `{"half_meters_by_hill":[[1,248]]}`)
+  store_bests(tab, [(1, 248)])
   tab.close()
   second = open_saved(progress_after(1, 2))
   whole = second.stored(:local, key) else panic("it's saved")

@@ -1,7 +1,7 @@
 import test_tabs { BrowserTab, becomes_true, css, wait }
 import ./page_helpers {
   briefing_after, marks_on_landing, open_game, open_saved, play_round, point, progress_after,
-  text_of, wait_for_lip, wait_for_marks, wait_for_meters,
+  store_bests, text_of, wait_for_lip, wait_for_marks, wait_for_meters,
 }
 
 with test_tabs
@@ -152,7 +152,7 @@ test "single contests never change the tour, and a reload restarts one" {
 test "giving up asks first, and leaves the bests" {
   set_time_limit(2m)
   tab = open_saved(progress_after(1, 2))
-  tab.store(:local, "records", `{"half_meters_by_hill":[[1,248]]}`)
+  store_bests(tab, [(1, 248)])
   before = saved_tour(tab)
   tab.click("Give up the tour")
   expect tab.is_visible("Give up tour 1?")

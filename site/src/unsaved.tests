@@ -2,7 +2,7 @@ import json
 import test_tabs { BrowserTab, css, wait }
 import ./page_helpers {
   about_to_land_after, briefing_after, marks_on_landing, open_game, open_saved, play_round, point,
-  text_of, wait_for_marks,
+  store_bests, text_of, wait_for_marks,
 }
 
 with test_tabs
@@ -60,7 +60,7 @@ test "a best that couldn't be saved gives way to another tab's longer one" {
   set_time_limit(3m)
   tab = open_game(address: "/?hill=1")
   land_with_storage_full(tab)
-  tab.store(:local, "records", `{"half_meters_by_hill":[[1,248]]}`)
+  store_bests(tab, [(1, 248)])
   tab.click("Next round")
   play_round(tab)
   expect text_of(tab, "tr:has(.you) td:nth-child(4) div") == "80.5 m" and not has_notice(tab)
@@ -151,13 +151,8 @@ test "once there's room, each occasion saves all that a tab holds, and all that 
   other = held + other_tab_gains
   reach(tab, occasion, () => {
     tab.set_storage_full(false)
-    tab.store(:local, "records", `{"half_meters_by_hill":[[4,` + "{other}" + `]]}`)
-    tab.store(
-      :local,
-      "records",
-      `{"half_meters_by_hill":[[7,300],[4,` + "{other}" + `]]}`,
-      is_heard: false,
-    )
+    store_bests(tab, [(4, other)])
+    store_bests(tab, [(7, 300), (4, other)], is_heard: false)
     tab.store(:local, "finished tours", `{"is_won_by_tour":{"another":true}}`)
   })
 

@@ -75,7 +75,7 @@ test "matching Ingrid's points shares her place, skips the next, and in the end 
   set_time_limit(4m)
   tab = open_game()
 
-  // Ingrid's points in each round are in game.tests' table.
+  // Ingrid's points in each round are in page_helpers.tests' `hill_1_table`.
   jump_for(tab, 1880, Venue { number: 1, round_index: 0, gate: 13 })
   expect text_of(tab, "h1") == "You're joint 2nd after round 1"
   expect standings(tab) == [

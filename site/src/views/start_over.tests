@@ -1,7 +1,7 @@
 import test_tabs { BrowserTab, css, wait }
 import ../page_helpers {
-  briefing_after, expect_to_fit, marks_on_landing, open_game, open_saved, play_round, point,
-  progress_after, text_of, wait_for_marks, wait_for_meters,
+  briefing_after, expect_to_fit, hill_1_table, marks_on_landing, open_game, open_saved, play_round,
+  point, progress_after, store_bests, text_of, wait_for_marks, wait_for_meters,
 }
 
 with test_tabs
@@ -178,15 +178,7 @@ test "from the third briefing, the whole contest is again the one that the link 
   }
 
   play_round(tab)
-  expect tab.texts(css("tbody tr")) == [
-    "1 Ingrid 132.0 m 188.0 131.0 m 191.0 133.5 m 193.5 572.5",
-    "2 Oskar 128.5 m 188.5 126.5 m 185.0 128.5 m 187.9 561.4",
-    "3 Kenji 128.0 m 186.8 128.5 m 182.7 126.5 m 183.5 553.0",
-    "4 Mateja 120.5 m 176.5 114.0 m 170.0 119.5 m 179.5 526.0",
-    "5 Tuuli 106.5 m 166.5 101.5 m 161.5 103.0 m 163.0 491.0",
-    "6 You 82.0 m 130.2 80.5 m 129.0 79.0 m 127.2 386.4",
-  ]
-
+  expect tab.texts(css("tbody tr")) == hill_1_table
   expect text_of(tab, "[role=tab]") == "Round 1 | Round 2 | Round 3"
   expect text_of(tab, ".actions button") == "Play again | Another hill"
 }
@@ -242,7 +234,7 @@ test "starting over leaves a saved tour alone, and a best that another tab sets 
   tab = open_saved(mine, address: "/?hill=1")
   play_round(tab)
   tab.click("Start over")
-  tab.store(:local, "records", `{"half_meters_by_hill":[[1,248]]}`)
+  store_bests(tab, [(1, 248)])
   agree(tab)
   expect_first_briefing(tab, first_facts)
   expect text_of(tab, "hgroup p") == "K 130 m · your best 124.0 m"
