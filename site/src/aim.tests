@@ -14,7 +14,7 @@ test "a pose is drawn where the pointer has to go for it" {
 expect Aim { x: 0.9, y: 0.1 }.moved(0.5, -0.5) == Aim { x: 1.0, y: 0.0 }
 
 test "following the coach a fifth of a second late stays on the screen, and beats the trial" {
-  held = Contest(Hill.numbered(each(1..=20))).current()
+  held = Contest(Hill.numbered(each(1..=20))).current_round()
   var flown = Jump(held.conditions)
   while flown.outcome is none {
     seen = flown.past.get(flown.past.size - 6) else flown.now

@@ -35,7 +35,7 @@ var is_touring = false
 // The tour, if that's what is on the screen.
 pub live tour = if @is_touring { touring.kept?.tour } else { none }
 
-pub live competition = if @tour is some(it) { it.current() } else { @single }
+pub live competition = if @tour is some(it) { it.current_contest() } else { @single }
 pub var phase = Phase.briefing
 
 // A practice jump has a coach, and isn't recorded.
@@ -57,7 +57,7 @@ var wants_spring = false
 var moves = Moves()
 var seconds_unsaved = 0.0
 
-pub live conditions = @competition.current().conditions
+pub live conditions = @competition.current_round().conditions
 pub live lead_in_reach = @competition.lead_in_reach()
 pub live tour_target = @tour?.target()
 pub live shows_hill = @phase is :briefing | :jumping
@@ -68,9 +68,10 @@ tested claim @shown.jump.conditions == @conditions
 
 // The round has the player's jump just from when one that counts has landed, with the marks shown.
 tested claim match @phase {
-  :jumping if not @is_practice => @competition.current().outcome_of(:you) == @shown.jump.outcome
-  :briefing | :jumping => not @competition.current().is_over()
-  :results | :tour_table => @competition.current().is_over()
+  :jumping if not @is_practice =>
+    @competition.current_round().outcome_of(:you) == @shown.jump.outcome
+  :briefing | :jumping => not @competition.current_round().is_over()
+  :results | :tour_table => @competition.current_round().is_over()
   :behind => @is_touring
 }
 
@@ -107,7 +108,7 @@ fn fall_behind() {
 
 fn hill_in_address() -> HillNumber? { read_hill_number(try router.query("hill")) }
 
-fn trial_replay() -> Playback { Playback.from_lip(@competition.current().conditions) }
+fn trial_replay() -> Playback { Playback.from_lip(@competition.current_round().conditions) }
 
 pub fn start_jump(as_practice: Bool = false) {
   unsaved.retry()

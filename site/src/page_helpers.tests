@@ -1,7 +1,6 @@
 // Steps that the page tests share. The window is small and the frames are few, to keep them quick.
 import test_tabs { BrowserTab, TestColor, becomes_true, css, open_blank_tab, wait }
 import ./rules/moves { Moves }
-import ./rules/flight { Conditions }
 import ./aim
 import ./progress { Attempt, Progress }
 import ./rules/flight_helpers { moves_of }
@@ -118,7 +117,7 @@ pub fn progress_after(number: HillNumber, jumps: Int, flier: Pilot? = none) -> P
   var kept = Progress("{jumps} jumps of tour {number}", number)
   for _ in 0..jumps {
     go_to_briefing(edit kept)
-    note_moves(edit kept, moves_of(flier, conditions_of(kept)))
+    note_moves(edit kept, moves_of(flier, kept.tour.current_round().conditions))
   }
 
   kept
@@ -134,14 +133,12 @@ pub fn briefing_after(jumps: Int, flier: Pilot? = none) -> Progress {
 // The same round, with an untouched jump that's a tick short of the snow.
 pub fn about_to_land_after(jumps: Int) -> Progress {
   var kept = briefing_after(jumps)
-  var moves = moves_of(none, conditions_of(kept))
+  var moves = moves_of(none, kept.tour.current_round().conditions)
   moves.all[0].ticks -= 1
   moves.points = none
   note_moves(edit kept, moves)
   kept
 }
-
-fn conditions_of(kept: Progress) -> Conditions { kept.tour.current().current().conditions }
 
 fn go_to_briefing(edit kept: Progress) {
   kept.move_on()
@@ -149,7 +146,7 @@ fn go_to_briefing(edit kept: Progress) {
 }
 
 fn note_moves(edit kept: Progress, moves: Moves) {
-  flown = moves.replay(conditions_of(kept)) else panic("the moves are sound")
+  flown = moves.replay(kept.tour.current_round().conditions) else panic("the moves are sound")
   expect kept.note(Attempt { moves, pointer: aim.takeoff, wants_spring: false, owed: 0.0 }, flown)
 }
 

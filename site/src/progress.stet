@@ -30,15 +30,15 @@ pub fn Progress.new(id: Str, number: HillNumber) -> Progress { Progress { id, to
 // Keeps the place in the current round's jump, and counts it if it has landed. Returns false if the
 // round already has its jump, or this one isn't flown in its conditions.
 pub fn Progress.note(edit self, attempt: Attempt, flown: Jump) -> Bool {
-  spec before = old @tour.current().current()
+  spec before = old @tour.current_round()
   claim result == (not before.is_over() and flown.conditions == before.conditions)
   claim if not result { identical(self, old self) }
   claim if flown.outcome is none { identical(@tour, old @tour) }
   claim if result and flown.outcome is not none {
-    identical(@tour.current().current().jumps, before.jumps + [flown])
+    identical(@tour.current_round().jumps, before.jumps + [flown])
   }
 
-  held = @tour.current().current()
+  held = @tour.current_round()
   if held.is_over() or flown.conditions != held.conditions { return false }
   @latest = attempt
   flown.outcome is none or @tour.record(flown)
@@ -46,15 +46,15 @@ pub fn Progress.note(edit self, attempt: Attempt, flown: Jump) -> Bool {
 
 // Goes from a round's results or the tour's table to whatever comes next.
 pub fn Progress.move_on(edit self) {
-  if not @tour.current().current().is_over() { return }
+  if not @tour.current_round().is_over() { return }
   if @latest.take() is some(landed) { @earlier.push(landed.moves) }
-  @is_at_table = @tour.is_over() or (@tour.current().is_over() and not @is_at_table)
+  @is_at_table = @tour.is_over() or (@tour.current_contest().is_over() and not @is_at_table)
   if not @is_at_table { @tour.begin_next_round() }
 }
 
 // The current round's jump so far, or the one that it ended with.
 pub fn Progress.jump(self) -> Jump? {
-  held = @tour.current().current()
+  held = @tour.current_round()
   if held.is_over() { held.jumps.last() } else { (try @latest).moves.replay(held.conditions) }
 }
 
@@ -114,6 +114,6 @@ fn Progress.repeat_earlier(edit self, made: Moves) -> Bool {
 }
 
 fn Progress.repeat(edit self, attempt: Attempt) -> Bool {
-  flown = attempt.moves.replay(@tour.current().current().conditions) else return false
+  flown = attempt.moves.replay(@tour.current_round().conditions) else return false
   @note(attempt, flown)
 }

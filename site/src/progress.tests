@@ -9,7 +9,7 @@ test "a tour reads back the same from each briefing, flight, result and table" {
   var kept = Progress("first", each(1, 9998))
   for index in 0..12 {
     expect read_back(kept) == kept and kept.jump() is none
-    given = kept.tour.current().current().conditions
+    given = kept.tour.current_round().conditions
     whole = moves_of(trial_pilot, given)
     for made in [Moves(), Moves { all: whole.all[..whole.all.size - 50], points: none }, whole] {
       flown = made.replay(given) else panic("the moves are sound")
@@ -34,13 +34,13 @@ test "a tour reads back the same from each briefing, flight, result and table" {
 
 test "a landed jump can't be started again, and moving on can't drop one in the air" {
   var kept = progress_after(1, 1)
-  given = kept.tour.current().current().conditions
+  given = kept.tour.current_round().conditions
   at_gate = Attempt { moves: Moves(), pointer: aim.takeoff, wants_spring: false, owed: 0.0 }
   expect not kept.note(at_gate, Jump(given)) and kept == progress_after(1, 1)
   kept.move_on()
-  expect kept.note(at_gate, Jump(kept.tour.current().current().conditions))
+  expect kept.note(at_gate, Jump(kept.tour.current_round().conditions))
   kept.move_on()
-  expect kept.latest == at_gate and kept.tour.current().rounds.size == 2
+  expect kept.latest == at_gate and kept.tour.current_contest().rounds.size == 2
 }
 
 test "either text is damaged if it's cut short anywhere" {

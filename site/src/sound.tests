@@ -5,7 +5,7 @@ import ./rules/hill { Hill }
 import ./rules/pilot { Pilot }
 
 fn frequency_at(margin: F64) -> F64 {
-  given = Contest(Hill.numbered(1)).current().conditions
+  given = Contest(Hill.numbered(1)).current_round().conditions
   var shown = Playback.from_lip(given)
   shown.play(5.0, motion => Pilot { margin }.control(motion, given))
   rush_of(shown).frequency

@@ -34,7 +34,7 @@ test "after a wild contest the chart has every flight, under its own name and in
 ) {
   var played = Contest(Hill.numbered(number))
   for hand in [hands.0, hands.1, hands.2] {
-    expect played.record(hand.fly(played.current().conditions))
+    expect played.record(hand.fly(played.current_round().conditions))
     played.begin_next_round()
   }
 

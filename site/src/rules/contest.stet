@@ -31,12 +31,12 @@ pub fn Contest.new(hill: Hill) -> Contest {
   Contest { hill, rounds: [Round(hill, 0, jury.opening_gate)] }
 }
 
-pub fn Contest.current(self) -> read Round { @rounds[@rounds.size - 1] }
+pub fn Contest.current_round(self) -> read Round { @rounds[@rounds.size - 1] }
 
 pub fn Contest.is_over(self) -> Bool {
   claim result == (@rounds.size == 3 and every held in @rounds { held.is_over() })
 
-  @rounds.size == round_count and @current().is_over()
+  @rounds.size == round_count and @current_round().is_over()
 }
 
 pub fn Contest.has_counted_jump(self) -> Bool {
@@ -88,8 +88,8 @@ pub fn Contest.begin_next_round(edit self) {
   claim @hill == old @hill and identical(@rounds[..count], old @rounds)
   claim @total_of(:you) == old @total_of(:you)
 
-  if not @current().is_over() or @is_over() { return }
-  @rounds.push(Round(@hill, @rounds.size, @current().conditions.gate))
+  if not @current_round().is_over() or @is_over() { return }
+  @rounds.push(Round(@hill, @rounds.size, @current_round().conditions.gate))
 }
 
 pub fn Contest.total_of(self, jumper: Jumper) -> Tenths {
@@ -110,7 +110,7 @@ pub fn Contest.distance_to_lead(self) -> Distance? {
 
   best_rival =
     try Jumper.all.filter(jumper => jumper != :you).map(jumper => @total_of(jumper)).max()
-  carried = @total_of(:you) - @current().points_of(:you)
+  carried = @total_of(:you) - @current_round().points_of(:you)
   scoring.distance_to_beat(best_rival - carried)
 }
 

@@ -9,7 +9,7 @@ fn played_by(pilot_in: fn(Int) -> Pilot) -> Contest {
   var contest = Contest(Hill.numbered(1))
   for index in 0..3 {
     expect not contest.is_over()
-    expect contest.record(pilot_in(index).fly(contest.current().conditions))
+    expect contest.record(pilot_in(index).fly(contest.current_round().conditions))
     contest.begin_next_round()
   }
 
@@ -36,7 +36,7 @@ test "someone who flies just as a rival does gets the same marks, and shares the
 
 test "a jump counts only if it's finished, from the round's gate, in its wind, and the first" {
   var contest = Contest(Hill.numbered(1))
-  fair = copy contest.current().conditions
+  fair = copy contest.current_round().conditions
   expect not contest.record(Jump(fair))
   expect not contest.record(expert.fly(Conditions { ..fair, gate: 20 }))
   expect not contest.record(expert.fly(Conditions { ..fair, wind: Wind {} }))
@@ -61,7 +61,7 @@ test "on hill 1, a jump with the controls untouched leaves the lead out of reach
   var contest = Contest(Hill.numbered(1))
   expect contest.lead_in_reach()?.label() == "129.0 m"
   untouched = Hand { poses: [Pose { body: 36, skis: 18, held_for: 1 }], springs_at: 99 }
-  expect contest.record(untouched.fly(contest.current().conditions))
+  expect contest.record(untouched.fly(contest.current_round().conditions))
   contest.begin_next_round()
 
   // Ingrid has 379.0 after her second jump. Less the 130.2 carried and 60 for style, that's 188.8.
@@ -95,7 +95,7 @@ test "the standings agree with a scorekeeper's, whatever order the calls come in
   for step in [Step.next_round] + steps {
     match step {
       :jump(hand) => {
-        flown = hand.fly(contest.current().conditions)
+        flown = hand.fly(contest.current_round().conditions)
         expect contest.record(flown) == (jumps_made < rounds_begun)
         if jumps_made < rounds_begun {
           totals[5] += scored_by_hand(flown)
@@ -106,7 +106,7 @@ test "the standings agree with a scorekeeper's, whatever order the calls come in
         contest.begin_next_round()
         if jumps_made == rounds_begun and rounds_begun < 3 {
           for i, rival in jumpers.rival_pilots(hill, rounds_begun) {
-            totals[i] += scored_by_hand(rival.fly(contest.current().conditions))
+            totals[i] += scored_by_hand(rival.fly(contest.current_round().conditions))
           }
 
           rounds_begun += 1

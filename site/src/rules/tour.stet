@@ -1,10 +1,11 @@
 // A tour: contests on four hills in a row, which give tour points by place.
 import fields
-import ./contest { Contest }
+import ./contest { Contest, is_in_reach, round_count }
 import ./distance { Distance, tape_half_meters }
 import ./hill { Hill, HillNumber, last_hill_number }
 import ./jump { Jump }
 import ./jumpers { Jumper }
+import ./round { Round }
 import ./scoring { Outcome, Tenths }
 
 pub const hill_count = 4
@@ -31,7 +32,7 @@ table points_for(place: Int) -> Int {
 // just been.
 pub type Tour { pub readonly number: HillNumber, pub readonly contests: List<Contest> }
   claim 1 <= @contests.size <= hill_count
-  claim every i, held in @contests { held.hill == Hill.numbered(hill_after(@number, i)) }
+  claim every i, contest in @contests { contest.hill == Hill.numbered(hill_after(@number, i)) }
   // No hill is left unfinished.
   claim every i in 1..@contests.size { @contests[i - 1].is_over() }
 
@@ -49,14 +50,16 @@ pub fn Tour.hills(self) -> List<Hill> {
 // The tour that starts on the hill after this one's last.
 pub fn Tour.next_number(self) -> HillNumber { hill_after(@number, hill_count) }
 
-pub fn Tour.current(self) -> read Contest { @contests[@contests.size - 1] }
+pub fn Tour.current_contest(self) -> read Contest { @contests[@contests.size - 1] }
+
+pub fn Tour.current_round(self) -> read Round { @current_contest().current_round() }
 
 pub fn Tour.finished_count(self) -> Size {
-  if @current().is_over() { @contests.size } else { @contests.size - 1 }
+  if @current_contest().is_over() { @contests.size } else { @contests.size - 1 }
 }
 
 pub fn Tour.is_over(self) -> Bool {
-  claim result == (@contests.size == 4 and every held in @contests { held.is_over() })
+  claim result == (@contests.size == 4 and every contest in @contests { contest.is_over() })
 
   @finished_count() == hill_count
 }
@@ -65,9 +68,9 @@ pub fn Tour.is_over(self) -> Bool {
 pub fn Tour.record(edit self, flown: Jump) -> Bool {
   spec last = old @contests.size - 1
   spec rounds = old @contests[last].rounds
-  spec held = rounds[rounds.size - 1]
-  spec is_fair = flown.conditions == held.conditions and flown.outcome is not none
-  claim result == (is_fair and not held.is_over())
+  spec round = rounds[rounds.size - 1]
+  spec is_fair = flown.conditions == round.conditions and flown.outcome is not none
+  claim result == (is_fair and not round.is_over())
   claim if not result { identical(self, old self) }
 
   // The jump is added to the current round, and no other hill or round changes.
@@ -76,7 +79,7 @@ pub fn Tour.record(edit self, flown: Jump) -> Bool {
   claim @contests[last].rounds.size == rounds.size
   claim identical(@contests[last].rounds[..rounds.size - 1], rounds[..rounds.size - 1])
   claim if result {
-    identical(@contests[last].rounds[rounds.size - 1].jumps, held.jumps + [flown])
+    identical(@contests[last].rounds[rounds.size - 1].jumps, round.jumps + [flown])
   }
 
   // A clean last jump wins the tour just when the briefing's reckoning said that it would.
@@ -98,23 +101,23 @@ pub fn Tour.record(edit self, flown: Jump) -> Bool {
 pub fn Tour.begin_next_round(edit self) {
   spec last = old @contests.size - 1
   spec before = old @contests[last]
-  claim if old @is_over() or not before.current().is_over() {
+  claim if old @is_over() or not before.current_round().is_over() {
     identical(self, old self)
   } else if before.is_over() {
     @contests.size == last + 2
-      and @current().rounds.size == 1
-      and not @current().current().is_over()
+      and @current_contest().rounds.size == 1
+      and not @current_round().is_over()
   } else {
     @contests.size == last + 1
-      and @current().rounds.size == before.rounds.size + 1
-      and not @current().current().is_over()
+      and @current_contest().rounds.size == before.rounds.size + 1
+      and not @current_round().is_over()
   }
 
   // The rounds so far stay as they were.
   claim @number == old @number and identical(@contests[..last], old @contests[..last])
   claim identical(@contests[last].rounds[..before.rounds.size], before.rounds)
 
-  if not @current().is_over() {
+  if not @current_contest().is_over() {
     @contests[@contests.size - 1].begin_next_round()
   } else if @contests.size < hill_count {
     @contests.push(Contest(Hill.numbered(hill_after(@number, @contests.size))))
@@ -122,22 +125,25 @@ pub fn Tour.begin_next_round(edit self) {
 }
 
 // The tour points that a jumper's place in a contest is worth.
-pub fn points_from(held: Contest, jumper: Jumper) -> Int {
-  claim result == [100, 80, 60, 50, 45, 40][held.place_of(jumper) - 1]
+pub fn points_from(contest: Contest, jumper: Jumper) -> Int {
+  claim result == [100, 80, 60, 50, 45, 40][contest.place_of(jumper) - 1]
 
-  points_for(held.place_of(jumper))
+  points_for(contest.place_of(jumper))
 }
 
-pub proof fn a_better_total_earns_more(held: Contest, a: Jumper, b: Jumper) {
-  claim (held.total_of(a) == held.total_of(b)) == (points_from(held, a) == points_from(held, b))
-  claim (held.total_of(a) > held.total_of(b)) == (points_from(held, a) > points_from(held, b))
+pub proof fn a_better_total_earns_more(contest: Contest, a: Jumper, b: Jumper) {
+  claim (contest.total_of(a) == contest.total_of(b))
+    == (points_from(contest, a) == points_from(contest, b))
+  claim (contest.total_of(a) > contest.total_of(b))
+    == (points_from(contest, a) > points_from(contest, b))
 }
 
 pub fn Tour.total_of(self, jumper: Jumper) -> Int {
   // Each finished hill counts once, and one that's under way counts for nothing.
-  claim result == @contests.sum(held => if held.is_over() { points_from(held, jumper) } else { 0 })
+  claim result
+    == @contests.sum(contest => if contest.is_over() { points_from(contest, jumper) } else { 0 })
 
-  @contests[..@finished_count()].sum(held => points_from(held, jumper))
+  @contests[..@finished_count()].sum(contest => points_from(contest, jumper))
 }
 
 pub fn Tour.place_of(self, jumper: Jumper) -> Int {
@@ -184,10 +190,10 @@ pub type Target = any_jump | at_least(Distance) | out_of_reach
 
 // There's a target just in the last round on the last hill. The player's jump doesn't move it.
 pub fn Tour.target(self) -> Target? {
-  claim (result is not none) == (@contests.size == 4 and @current().rounds.size == 3)
+  claim (result is not none) == (@contests.size == 4 and @current_contest().rounds.size == 3)
   claim if result == :any_jump { @is_won_by(Distance { half_meters: 0 }) }
   claim if result is some(:at_least(needed)) {
-    0 < 4 * needed.half_meters <= 5 * 2 * @current().hill.k_point
+    0 < 4 * needed.half_meters <= 5 * 2 * @current_contest().hill.k_point
       and @is_won_by(needed)
       and every shorter: Distance {
         if shorter.half_meters < needed.half_meters { not @is_won_by(shorter) }
@@ -196,14 +202,17 @@ pub fn Tour.target(self) -> Target? {
 
   claim if result == :out_of_reach {
     every distance: Distance {
-      if 4 * distance.half_meters <= 5 * 2 * @current().hill.k_point { not @is_won_by(distance) }
+      if 4 * distance.half_meters <= 5 * 2 * @current_contest().hill.k_point {
+        not @is_won_by(distance)
+      }
     }
   }
 
-  if @contests.size < hill_count or @current().rounds.size < contest.round_count { return none }
+  if @contests.size < hill_count or @current_contest().rounds.size < round_count { return none }
+
   for half_meters in 0..=tape_half_meters {
     distance = Distance { half_meters }
-    if not contest.is_in_reach(distance, @current().hill) { break }
+    if not is_in_reach(distance, @current_contest().hill) { break }
     if @is_won_by(distance) {
       return if half_meters == 0 { :any_jump } else { :at_least(distance) }
     }
@@ -220,8 +229,8 @@ fn Tour.is_won_by(self, distance: Distance) -> Bool {
 
 // A jumper's tour total, if the current hill ended with a clean jump of this length.
 fn Tour.total_with(self, distance: Distance, jumper: Jumper) -> Int {
-  earlier = @contests[..@contests.size - 1].sum(held => points_from(held, jumper))
-  earlier + points_for(place_with(@current(), distance, jumper))
+  earlier = @contests[..@contests.size - 1].sum(contest => points_from(contest, jumper))
+  earlier + points_for(place_with(@current_contest(), distance, jumper))
 }
 
 fn place_with(last: Contest, distance: Distance, jumper: Jumper) -> Int {
@@ -231,7 +240,7 @@ fn place_with(last: Contest, distance: Distance, jumper: Jumper) -> Int {
 
 fn score_with(last: Contest, distance: Distance, jumper: Jumper) -> Tenths {
   if jumper != :you { return last.total_of(jumper) }
-  carried = last.total_of(:you) - last.current().points_of(:you)
+  carried = last.total_of(:you) - last.current_round().points_of(:you)
   carried + Outcome { distance, landing: :telemark, wobbles: 0 }.points()
 }
 
@@ -239,19 +248,21 @@ proof fn ends_as_reckoned(before: Tour, after: Tour, distance: Distance) {
   require after.is_over() and before.contests.size == 4
   require identical(after.contests[..3], before.contests[..3])
   require every jumper: Jumper {
-    after.current().total_of(jumper) == score_with(before.current(), distance, jumper)
+    after.current_contest().total_of(jumper)
+      == score_with(before.current_contest(), distance, jumper)
   }
 
   claim after.is_won() == before.is_won_by(distance)
 
   prove every jumper: Jumper {
-    after.current().place_of(jumper) == place_with(before.current(), distance, jumper)
+    after.current_contest().place_of(jumper)
+      == place_with(before.current_contest(), distance, jumper)
   }
 
   prove every jumper: Jumper {
     after.total_of(jumper)
-      == after.contests[..3].sum(held => points_from(held, jumper))
-        + points_from(after.current(), jumper)
+      == after.contests[..3].sum(contest => points_from(contest, jumper))
+        + points_from(after.current_contest(), jumper)
   }
 
   prove every jumper: Jumper {
@@ -267,7 +278,7 @@ pub proof fn flying_further_never_loses_the_tour(
   require circuit.is_won_by(enough) and further.half_meters >= enough.half_meters
   claim circuit.is_won_by(further)
 
-  last = circuit.current()
+  last = circuit.current_contest()
   prove score_with(last, further, :you) >= score_with(last, enough, :you)
   prove place_with(last, further, :you) <= place_with(last, enough, :you)
   prove every rival: Jumper {

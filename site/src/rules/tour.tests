@@ -10,7 +10,7 @@ fn flown(number: HillNumber, jumps: Int, fly: fn(Conditions) -> Jump) -> Tour {
   var circuit = Tour(number)
   for _ in 0..jumps {
     circuit.begin_next_round()
-    expect circuit.record(fly(circuit.current().current().conditions))
+    expect circuit.record(fly(circuit.current_round().conditions))
   }
 
   circuit
@@ -22,11 +22,11 @@ fn table_of(circuit: Tour) -> Text {
 
 test "tour 1, untouched, ends with Ingrid and Kenji first and nobody second" {
   circuit = flown(1, 12, fly_untouched)
-  expect circuit.contests.map(held => held.hill.name)
+  expect circuit.contests.map(contest => contest.hill.name)
     == ["Silver Leap", "Lynx Hollow", "Lantern Hollow", "Ember Brow"]
-  expect circuit.contests[0].current().conditions.gate == 11
+  expect circuit.contests[0].current_round().conditions.gate == 11
   expect circuit.contests[1].rounds[0].conditions.gate == 12
-  expect circuit.contests.map(held => held.total_of(:you)) == [3864, 3322, 3362, 3684]
+  expect circuit.contests.map(contest => contest.total_of(:you)) == [3864, 3322, 3362, 3684]
   expect table_of(circuit)
     == "1 Ingrid 340, 1 Kenji 340, 3 Oskar 280, 4 Mateja 200, 5 Tuuli 180, 6 You 160"
   expect circuit.is_over() and not circuit.is_won() and circuit.next_number() == 5
@@ -34,7 +34,7 @@ test "tour 1, untouched, ends with Ingrid and Kenji first and nobody second" {
 
 test "tour 1, as the trial jumper, is level with Ingrid after three hills, and ends second" {
   circuit = flown(1, 9, as_trial)
-  expect circuit.contests.map(held => points_from(held, :you)) == [80, 80, 100]
+  expect circuit.contests.map(contest => points_from(contest, :you)) == [80, 80, 100]
   expect table_of(circuit).starts_with("1 Ingrid 260, 1 You 260, 3 ") and not circuit.is_won()
   expect table_of(flown(1, 12, as_trial))
     == "1 Ingrid 320, 2 You 310, 3 Kenji 290, 4 Oskar 240, 5 Mateja 180, 6 Tuuli 160"
@@ -42,7 +42,8 @@ test "tour 1, as the trial jumper, is level with Ingrid after three hills, and e
 
 test "everyone who shares a place on a hill gets that place's points" {
   circuit = flown(7, 3, as_trial)
-  expect (circuit.current().total_of(:ingrid), circuit.current().total_of(:you)) == (6530, 6530)
+  expect (circuit.current_contest().total_of(:ingrid), circuit.current_contest().total_of(:you))
+    == (6530, 6530)
   expect table_of(circuit)
     == "1 Kenji 100, 2 Ingrid 80, 2 You 80, 4 Oskar 50, 5 Mateja 45, 6 Tuuli 40"
 }
@@ -50,15 +51,15 @@ test "everyone who shares a place on a hill gets that place's points" {
 test "equal tour totals share the win, whatever the jumps scored" {
   circuit = flown(18, 12, as_trial)
   expect table_of(circuit).starts_with("1 Ingrid 360, 1 You 360, 3 Kenji 240, ")
-  expect circuit.contests.sum(held => held.total_of(:ingrid)) == 21720
-  expect circuit.contests.sum(held => held.total_of(:you)) == 21570
+  expect circuit.contests.sum(contest => contest.total_of(:ingrid)) == 21720
+  expect circuit.contests.sum(contest => contest.total_of(:you)) == 21570
   expect circuit.is_won()
 }
 
 test "hill 1 follows hill 9999" {
   circuit = flown(9998, 12, as_trial)
   expect circuit.hills().map(it => Int(it.number)) == [9998, 9999, 1, 2]
-  expect circuit.contests.map(held => held.hill) == circuit.hills()
+  expect circuit.contests.map(contest => contest.hill) == circuit.hills()
   expect circuit.next_number() == 3
 }
 
@@ -68,7 +69,7 @@ test "a round takes one jump, can't be skipped, and the last is followed by no o
     circuit.begin_next_round()
     circuit.begin_next_round()
     expect not circuit.is_over()
-    jump = as_trial(circuit.current().current().conditions)
+    jump = as_trial(circuit.current_round().conditions)
     expect circuit.record(jump) and not circuit.record(jump)
   }
 
@@ -88,11 +89,11 @@ test "each hill is the contest that it is alone, and gives its points once it's 
       expect Jumper.all.map(jumper => circuit.total_of(jumper)) == totals
       alone.begin_next_round()
       circuit.begin_next_round()
-      jump = style.fly(alone.current().conditions)
+      jump = style.fly(alone.current_round().conditions)
       expect alone.record(jump) and circuit.record(jump)
     }
 
-    expect circuit.current().standings() == alone.standings()
+    expect circuit.current_contest().standings() == alone.standings()
     for row in alone.standings() {
       totals[Int(row.jumper)] += [100, 80, 60, 50, 45, 40][row.place - 1]
     }
@@ -129,9 +130,9 @@ test "as the trial jumper on tour 1, it's 135.5 m to lead and 122.0 m to win the
     (245, "1 You 320, 2 Ingrid 310, "),
   )
   var circuit = before_last_jump(1, as_trial)
-  expect circuit.current().lead_in_reach() == Distance { half_meters: 271 }
+  expect circuit.current_contest().lead_in_reach() == Distance { half_meters: 271 }
   expect circuit.target() == :at_least(Distance { half_meters: 244 })
-  expect circuit.record(clean_jump(half_meters, circuit.current().current().conditions))
+  expect circuit.record(clean_jump(half_meters, circuit.current_round().conditions))
   expect table_of(circuit).starts_with(top) and circuit.is_won() == (half_meters >= 244)
   expect circuit.target() == :at_least(Distance { half_meters: 244 })
 }
@@ -148,9 +149,9 @@ test "after winning three hills alone, any jump wins the tour, even from last pl
   })
 
   expect circuit.contests[..3].all(
-    held => held.standings()[0].jumper == :you and held.standings()[1].place == 2
+    contest => contest.standings()[0].jumper == :you and contest.standings()[1].place == 2
   )
   expect circuit.target() == :any_jump
-  expect circuit.record(fly_untouched(circuit.current().current().conditions))
-  expect circuit.current().place_of(:you) == 6 and circuit.is_won()
+  expect circuit.record(fly_untouched(circuit.current_round().conditions))
+  expect circuit.current_contest().place_of(:you) == 6 and circuit.is_won()
 }

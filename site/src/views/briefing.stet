@@ -35,7 +35,7 @@ pub view Briefing() {
       </div>
     </dl>
     if game.tour_target is some(target) { <TourTarget target={target}/> }
-    <p class="ruling muted">{ruling(game.competition.current())}</p>
+    <p class="ruling muted">{ruling(game.competition.current_round())}</p>
     <div class="actions">
       <button class="primary" autofocus on.click={game.start_jump()}>"Jump"</button>
       <button on.click={game.start_jump(as_practice: true)}>"Practice with a coach"</button>

@@ -67,7 +67,7 @@ fn expect_clear_view(tab: BrowserTab, width: Int, height: Int, rings: [Aim]) {
 test "on a phone held sideways, the jumper and the ring show all the way down to the landing" {
   set_time_limit(2m)
   (width, height) = each((844, 340), (568, 320))
-  given = Contest(Hill.numbered(1)).current().conditions
+  given = Contest(Hill.numbered(1)).current_round().conditions
   rings = fly_untouched(given).past.map(motion => Aim.advised(motion, given))
   tab = open_game(address: "/?hill=1", width: width, height: height, has_touch: true)
   tab.tap("Practice with a coach")

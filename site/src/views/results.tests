@@ -7,7 +7,7 @@ import ../rules/pilot { Pilot }
 fn headlines(pilot_in: fn(Int) -> Pilot) -> List<Text> {
   var competition = Contest(Hill.numbered(1)), seen = List<Text>()
   for index in 0..3 {
-    expect competition.record(pilot_in(index).fly(competition.current().conditions))
+    expect competition.record(pilot_in(index).fly(competition.current_round().conditions))
     seen.push(headline(competition))
     competition.begin_next_round()
   }

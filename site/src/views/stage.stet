@@ -72,7 +72,7 @@ fn paint_rivalry(pen: Pen, camera: Camera) {
     slope.draw_lead_line(pen, camera, game.conditions.hill, needed.meters())
   }
 
-  rivals.draw(pen, camera, game.competition.current(), game.shown.ticks(), game.is_flying)
+  rivals.draw(pen, camera, game.competition.current_round(), game.shown.ticks(), game.is_flying)
 }
 
 fn paint_guides(pen: Pen, camera: Camera) {

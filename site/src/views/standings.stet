@@ -39,9 +39,10 @@ pub view TourStandings(circuit: Tour) {
         "place" => "{row.place}"
         "jumper" => <Name jumper={row.jumper}/>
         "total" => <b>"{row.total}"</b>
-        else => if field.to_int() is some(index) and circuit.contests.get(index) is some(held) {
-          <div>"{tour.points_from(held, row.jumper)}"</div>
-          <small class="muted">{place_label(held.place_of(row.jumper))}</small>
+        else => if field.to_int() is some(index)
+            and circuit.contests.get(index) is some(competition) {
+          <div>"{tour.points_from(competition, row.jumper)}"</div>
+          <small class="muted">{place_label(competition.place_of(row.jumper))}</small>
         }
       }
     }

@@ -59,9 +59,9 @@ view Summary(circuit: Tour, chosen: Size?, on.choose: Size) {
       <TourStandings circuit={circuit}/>
       <div class="hills" role="group" aria-label="Look back at a hill">
         <small class="muted" aria-hidden="true">"Look back at"</small>
-        for i, held in circuit.contests key i {
+        for i, competition in circuit.contests key i {
           <button class="small" autofocus={chosen == i} on.click={on.choose(i)}>
-            {held.hill.name}
+            {competition.hill.name}
           </button>
         }
       </div>
