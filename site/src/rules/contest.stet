@@ -1,5 +1,4 @@
 // A contest of several rounds on one hill, and its standings.
-import fields
 import ./distance { Distance }
 import ./hill { Hill }
 import ./jump { Jump }
@@ -7,6 +6,7 @@ import ./jumpers { Jumper }
 import ./jury
 import ./round { Round }
 import ./scoring { Outcome, Tenths }
+import ./standings { Standings }
 import ./wind { Wind }
 
 pub const round_count = 3
@@ -136,32 +136,12 @@ pub fn Contest.place_of(self, jumper: Jumper) -> Int {
   scoring.places(Jumper.all.map(other => @total_of(other)))[Int(jumper)]
 }
 
-pub data Standing { jumper: Jumper, total: Tenths, place: Int }
-pub Standing is fields.Fields
-
-// Lists every jumper, best first.
-pub fn Contest.standings(self) -> List<Standing> {
+pub fn Contest.standings(self) -> Standings {
   spec all_totals = Jumper.all.map(jumper => @total_of(jumper))
-  claim is_permutation(result.map(row => row.jumper), Jumper.all)
-  claim every row in result { row.total == @total_of(row.jumper) }
-  claim every row in result {
+  claim every row in result.rows { row.total == @total_of(row.jumper) }
+  claim every row in result.rows {
     row.place == 1 + all_totals.count(other => other > row.total)
   }
 
-  claim every i in 1..result.size { result[i - 1].place <= result[i].place }
-  claim every a in result {
-    every b in result {
-      (a.total == b.total) == (a.place == b.place) and (a.total > b.total) == (a.place < b.place)
-    }
-  }
-
-  totals = Jumper.all.map(jumper => @total_of(jumper))
-  places = scoring.places(totals)
-  rows = List.filled_by(totals.size, i => Standing {
-    jumper: Jumper.all[i],
-    total: totals[i],
-    place: places[i],
-  })
-
-  rows.sorted_by(row => row.place)
+  Standings(Jumper.all.map(jumper => @total_of(jumper)))
 }

@@ -18,7 +18,8 @@ fn played_by(pilot_in: fn(Int) -> Pilot) -> Contest {
 }
 
 fn place_of(contest: Contest, jumper: Jumper) -> Int {
-  contest.standings().first_where(row => row.jumper == jumper)?.place else panic("isn't listed")
+  contest.standings().rows.first_where(row => row.jumper == jumper)?.place
+    else panic("isn't listed")
 }
 
 test "flying close to the edge wins, and flying over it comes last" {
@@ -116,7 +117,7 @@ test "the standings agree with a scorekeeper's, whatever order the calls come in
 
     expect contest.is_over() == (jumps_made == 3)
     best_first = totals.sorted().reversed()
-    for row in contest.standings() {
+    for row in contest.standings().rows {
       expect row.total == totals[Int(row.jumper)]
       expect best_first.find(row.total) == row.place - 1
     }

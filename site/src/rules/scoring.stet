@@ -89,15 +89,13 @@ pub fn distance_to_beat(deficit: Tenths) -> Distance? {
 
 pub fn points_label(points: Tenths) -> Text { (F64(points) / 10.0).to_fixed(1).replace("-", "−") }
 
-pub fn place_label(place: Int, is_shared: Bool = false) -> Text {
-  ordinal: Text = match place {
+pub fn place_label(place: Int) -> Text {
+  match place {
     1 => "1st"
     2 => "2nd"
     3 => "3rd"
     else => "{place}th"
   }
-
-  if is_shared { "joint {ordinal}" } else { ordinal }
 }
 
 // Gives the place of each total. After two jumpers share first place, the next is third.

@@ -1,5 +1,4 @@
 // A tour: contests on four hills in a row, which give tour points by place.
-import fields
 import ./contest { Contest, is_in_reach, round_count }
 import ./distance { Distance, tape_half_meters }
 import ./hill { Hill, HillNumber, last_hill_number }
@@ -7,6 +6,7 @@ import ./jump { Jump }
 import ./jumpers { Jumper }
 import ./round { Round }
 import ./scoring { Outcome, Tenths }
+import ./standings { Standings }
 
 pub const hill_count = 4
 
@@ -159,30 +159,12 @@ pub fn Tour.is_won(self) -> Bool {
   @is_over() and @place_of(:you) == 1
 }
 
-pub data TourStanding { jumper: Jumper, total: Int, place: Int }
-pub TourStanding is fields.Fields
-
-// Lists every jumper, best first.
-pub fn Tour.standings(self) -> List<TourStanding> {
-  claim is_permutation(result.map(row => row.jumper), Jumper.all)
-  claim every row in result {
+pub fn Tour.standings(self) -> Standings {
+  claim every row in result.rows {
     row.total == @total_of(row.jumper) and row.place == @place_of(row.jumper)
   }
 
-  claim every i in 1..result.size { result[i - 1].place <= result[i].place }
-  claim every a in result {
-    every b in result {
-      (a.total == b.total) == (a.place == b.place) and (a.total > b.total) == (a.place < b.place)
-    }
-  }
-
-  rows = Jumper.all.map(jumper => TourStanding {
-    jumper,
-    total: @total_of(jumper),
-    place: @place_of(jumper),
-  })
-
-  rows.sorted_by(row => row.place)
+  Standings(Jumper.all.map(jumper => @total_of(jumper)))
 }
 
 // What the player's last jump has to be, with full marks for style, to leave them first.

@@ -17,7 +17,7 @@ fn flown(number: HillNumber, jumps: Int, fly: fn(Conditions) -> Jump) -> Tour {
 }
 
 fn table_of(circuit: Tour) -> Text {
-  circuit.standings().map(row => "{row.place} {row.jumper.label} {row.total}").join(", ")
+  circuit.standings().rows.map(row => "{row.place} {row.jumper.label} {row.total}").join(", ")
 }
 
 test "tour 1, untouched, ends with Ingrid and Kenji first and nobody second" {
@@ -94,7 +94,7 @@ test "each hill is the contest that it is alone, and gives its points once it's 
     }
 
     expect circuit.current_contest().standings() == alone.standings()
-    for row in alone.standings() {
+    for row in alone.standings().rows {
       totals[Int(row.jumper)] += [100, 80, 60, 50, 45, 40][row.place - 1]
     }
   }
@@ -149,7 +149,7 @@ test "after winning three hills alone, any jump wins the tour, even from last pl
   })
 
   expect circuit.contests[..3].all(
-    contest => contest.standings()[0].jumper == :you and contest.standings()[1].place == 2
+    contest => contest.standings().rows[0].jumper == :you and contest.standings().rows[1].place == 2
   )
   expect circuit.target() == :any_jump
   expect circuit.record(fly_untouched(circuit.current_round().conditions))

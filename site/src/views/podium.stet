@@ -6,7 +6,7 @@ import ../rules/tour { Tour }
 const confetti_count = 28
 
 pub view Podium(circuit: Tour) {
-  live rows = circuit.standings()
+  live rows = circuit.standings().rows
 
   <div class="ceremony">
     <div class="confetti" aria-hidden="true">

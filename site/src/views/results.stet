@@ -1,9 +1,8 @@
 // The screen after each round, and at the end of the contest.
 import ../game
 import ../rules/contest { Contest }
-import ../rules/scoring { place_label }
 import ./flights { Flights }
-import ./standings { Standings }
+import ./standings { ContestStandings }
 import ./start_over { StartOver }
 import ./tour_parts { TourExits }
 
@@ -39,17 +38,18 @@ pub view Sheet(competition: Contest, holds_focus: Bool = false, children: view()
         </hgroup>
         <div class="row">children()</div>
       </header>
-      <Standings competition={competition}/>
+      <ContestStandings competition={competition}/>
       <Flights rounds={competition.rounds}/>
     </section>
   </div>
 }
 
 fn headline(competition: Contest) -> Text {
-  place = competition.place_of(:you)
-  is_shared = competition.standings().count(row => row.place == place) > 1
-  rank = place_label(place, is_shared)
-  if not competition.is_over() { return "You're {rank} after round {competition.rounds.size}" }
-  if place > 1 { return "You finish {rank}" }
-  if is_shared { "You share the win!" } else { "You win!" }
+  rank = competition.standings().rank_of(:you)
+  if not competition.is_over() {
+    return "You're {rank.label()} after round {competition.rounds.size}"
+  }
+
+  if rank.place > 1 { return "You finish {rank.label()}" }
+  if rank.is_shared { "You share the win!" } else { "You win!" }
 }

@@ -4,46 +4,64 @@ import ../rules/contest { Contest }
 import ../rules/jumpers { Jumper }
 import ../rules/round { Round }
 import ../rules/scoring { place_label, points_label }
+import ../rules/standings { Standings }
 import ../rules/tour { Tour }
 
-pub view Standings(competition: Contest) {
-  live rows = competition.standings()
-  live table = data_table.table(
-    @rows,
-    row => row.jumper.name,
-    columns(List.filled_by(competition.rounds.size, i => "R{i + 1}")),
-  )
-
-  <data_table.Table table={@table} label="Standings" cards={false} class="standings">
-    view cell(row, field) {
-      match field {
-        "place" => "{row.place}"
-        "jumper" => <Name jumper={row.jumper}/>
-        "total" => <b>{points_label(row.total)}</b>
-        else => if field.to_int() is some(index) and competition.rounds.get(index) is some(held) {
-          <RoundCell jumper={row.jumper} held={held}/>
-        }
-      }
+pub view ContestStandings(competition: Contest) {
+  <StandingsTable
+    label="Standings"
+    standings={competition.standings()}
+    parts={List.filled_by(competition.rounds.size, i => "R{i + 1}")}
+    total_label={points_label}
+  >
+    view part(jumper, index) {
+      if competition.rounds.get(index) is some(held) { <RoundCell jumper={jumper} held={held}/> }
     }
-  </data_table.Table>
+  </StandingsTable>
 }
 
 pub view TourStandings(circuit: Tour) {
-  live rows = circuit.standings()
-  live names = circuit.hills()[..circuit.finished_count()].map(it => it.name)
-  live table = data_table.table(@rows, row => row.jumper.name, columns(@names))
+  <StandingsTable
+    label="The tour's table"
+    standings={circuit.standings()}
+    parts={circuit.hills()[..circuit.finished_count()].map(it => it.name)}
+    total_label={total => "{total}"}
+    is_tour={true}
+  >
+    view part(jumper, index) {
+      if circuit.contests.get(index) is some(competition) {
+        <div>"{tour.points_from(competition, jumper)}"</div>
+        <small class="muted">{place_label(competition.place_of(jumper))}</small>
+      }
+    }
+  </StandingsTable>
+}
 
-  <data_table.Table table={@table} label="The tour's table" cards={false} class="standings tour">
+// `parts` names the rounds or the hills that make up a total, and `part` draws a jumper's cell for
+// one of them.
+view StandingsTable(
+  label: Str,
+  standings: Standings,
+  parts: [Text],
+  part: view(Jumper, Int),
+  total_label: fn(Int) -> Text,
+  is_tour: Bool = false,
+) {
+  live table = data_table.table(standings.rows, row => row.jumper.name, columns(parts))
+
+  <data_table.Table
+    table={@table}
+    label={label}
+    cards={false}
+    class="standings"
+    class.tour={is_tour}
+  >
     view cell(row, field) {
       match field {
         "place" => "{row.place}"
         "jumper" => <Name jumper={row.jumper}/>
-        "total" => <b>"{row.total}"</b>
-        else => if field.to_int() is some(index)
-            and circuit.contests.get(index) is some(competition) {
-          <div>"{tour.points_from(competition, row.jumper)}"</div>
-          <small class="muted">{place_label(competition.place_of(row.jumper))}</small>
-        }
+        "total" => <b>{total_label(row.total)}</b>
+        else => if field.to_int() is some(index) { part(row.jumper, index) }
       }
     }
   </data_table.Table>

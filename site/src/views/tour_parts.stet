@@ -1,6 +1,5 @@
 // What a tour adds to the briefing and the results.
 import ../game
-import ../rules/scoring { place_label }
 import ../rules/tour { Target, Tour, hill_count }
 import ../touring
 
@@ -19,7 +18,8 @@ pub view Itinerary(circuit: Tour) {
     <p>
       <span>"Tour {circuit.number}, hill {circuit.contests.size} of {hill_count}"</span>
       if circuit.finished_count() > 0 {
-        <b>"You're {rank_in(circuit)}, with {circuit.total_of(:you)} points"</b>
+        rank = circuit.standings().rank_of(:you)
+        <b>"You're {rank.label()}, with {circuit.total_of(:you)} points"</b>
       }
     </p>
     <ol>
@@ -55,10 +55,4 @@ pub view TourExits() {
       <button class="ghost small" on.click={game.give_up_tour()}>"Give up the tour"</button>
     }
   </div>
-}
-
-// The player's place in the tour, such as "joint 2nd".
-pub fn rank_in(circuit: Tour) -> Text {
-  place = circuit.place_of(:you)
-  place_label(place, is_shared: circuit.standings().count(row => row.place == place) > 1)
 }

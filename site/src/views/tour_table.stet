@@ -5,7 +5,7 @@ import ../tally
 import ./podium { Podium }
 import ./results { Sheet }
 import ./standings { TourStandings }
-import ./tour_parts { TourExits, rank_in }
+import ./tour_parts { TourExits }
 
 pub view TourTable(circuit: Tour) {
   // The hill that was last looked back at gets the focus again afterward.
@@ -71,7 +71,8 @@ view Summary(circuit: Tour, chosen: Size?, on.choose: Size) {
 }
 
 fn headline(circuit: Tour) -> Text {
-  if not circuit.is_over() { return "You're {rank_in(circuit)} in the tour" }
-  if not circuit.is_won() { return "You finish the tour {rank_in(circuit)}" }
-  if circuit.standings()[1].place == 1 { "You share the tour's win!" } else { "You win the tour!" }
+  rank = circuit.standings().rank_of(:you)
+  if not circuit.is_over() { return "You're {rank.label()} in the tour" }
+  if not circuit.is_won() { return "You finish the tour {rank.label()}" }
+  if rank.is_shared { "You share the tour's win!" } else { "You win the tour!" }
 }
