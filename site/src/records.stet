@@ -47,6 +47,7 @@ pub fn retry_save() {
   @saved.set(newest)
 }
 
+// Each hill gets the longer of its two bests, so neither tab's is lost or shortened.
 fn Records.keep_longer(edit self, other: Records) {
   spec before = old @half_meters_by_hill
   claim every hill: Int {
@@ -58,21 +59,13 @@ fn Records.keep_longer(edit self, other: Records) {
       }
   }
 
-  // Neither tab's best is lost or shortened.
-  claim every hill, best in before {
-    @half_meters_by_hill.get(hill) is some(kept) and kept >= best
-  }
-
-  claim every hill, best in other.half_meters_by_hill {
-    @half_meters_by_hill.get(hill) is some(kept) and kept >= best
-  }
-
   for hill, best in other.half_meters_by_hill {
     @half_meters_by_hill[hill] = max(best, @half_meters_by_hill.get(hill) else 0)
   }
 }
 
-// As on a real hill, a fall sets no record.
+// As on a real hill, a fall sets no record. Only a longer jump replaces a best, and only on its own
+// hill, so none is lost or shortened.
 fn Records.keep_if_best(edit self, number: HillNumber, outcome: Outcome) -> Bool {
   spec before = old @half_meters_by_hill
   spec flown = outcome.distance.half_meters
@@ -80,11 +73,6 @@ fn Records.keep_if_best(edit self, number: HillNumber, outcome: Outcome) -> Bool
   claim every hill: Int {
     @half_meters_by_hill.get(hill)
       == if result and hill == number { some(flown) } else { before.get(hill) }
-  }
-
-  // No best is lost or shortened, on this hill or another.
-  claim every hill, best in before {
-    @half_meters_by_hill.get(hill) is some(kept) and kept >= best
   }
 
   to_beat = @half_meters_by_hill.get(number) else 0

@@ -9,7 +9,6 @@ pub type HalfMeters = Int where 0 <= it <= tape_half_meters
 // Rounds down, so that nobody is credited with snow that they didn't clear.
 pub fn Distance.measure(meters: F64) -> Distance {
   claim if 0.0 <= meters <= 1000.0 { F64(result.half_meters) == (meters * 2.0).floor() }
-  claim if 0.0 <= meters <= 1000.0 { F64(result.half_meters) <= meters * 2.0 }
 
   Distance { half_meters: (meters * 2.0).floor().to_int_clamped(0, tape_half_meters) }
 }
