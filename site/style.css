@@ -50,9 +50,9 @@ h1, h2, h3, p { margin: 0 }
 .corner { position: fixed; top: 0.75rem; right: 0.75rem; display: flex; flex-direction: column; gap: 0.5rem }
 .corner[hidden] { display: none }
 
-/* This stays up in a flight, so it's thin, and the pointer goes through it. */
-.unsaved { position: fixed; inset: 0 0 auto; background: #ffe45c; color: #0b1030; font-size: 0.75rem; font-weight: 600; line-height: 1.1rem; text-align: center; pointer-events: none }
-.corner:has(~ .unsaved) { top: 1.5rem }
+/* The tour couldn't be saved. This stays up in a flight, so it's thin, and the pointer goes through it. */
+.tour-warning { position: fixed; inset: 0 0 auto; background: #ffe45c; color: #0b1030; font-size: 0.75rem; font-weight: 600; line-height: 1.1rem; text-align: center; pointer-events: none }
+.corner:has(~ .tour-warning) { top: 1.5rem }
 
 /* In a sideways flight, notices keep to the bottom, between the places of the coach's ring. */
 @media (orientation: landscape) and (min-width: 568px) {

@@ -89,7 +89,7 @@ view Page() {
     </div>
     if game.is_paused and not game.start_tour.running { <Paused/> }
     if tour_store.has_failed {
-      <p class="unsaved" role="alert">"Couldn't save the tour. Keep this tab open."</p>
+      <p class="tour-warning" role="alert">"Couldn't save the tour. Keep this tab open."</p>
     }
     <dialog.ConfirmDialog/>
     <toasts.ToastList/>

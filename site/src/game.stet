@@ -111,7 +111,7 @@ fn hill_in_address() -> HillNumber? { read_hill_number(try router.query("hill"))
 fn trial_replay() -> Playback { Playback.from_lip(@competition.current_round().conditions) }
 
 pub fn start_jump(as_practice: Bool = false) {
-  unsaved.retry()
+  unsaved.retry(:jump_starts)
   @is_practice = as_practice
   @is_new_best = false
   controls.reset()
@@ -287,7 +287,7 @@ fn fly(seconds: F64) {
   if not @shown.has_landed() { return }
 
   // This comes first, so that the jump is held against any best that another tab has saved.
-  unsaved.retry()
+  unsaved.retry(:jump_lands)
   if not @is_practice { record_jump(@shown.jump) }
 }
 

@@ -4,6 +4,7 @@ import storage
 import ./rules/distance { Distance, HalfMeters }
 import ./rules/hill { HillNumber }
 import ./rules/scoring { Outcome }
+import ./slots
 
 data Records { half_meters_by_hill: Map<Int, HalfMeters> = Map() }
 Records is Json
@@ -41,10 +42,7 @@ pub fn offer(number: HillNumber, outcome: Outcome) -> Bool {
 }
 
 pub fn retry_save() {
-  if not @saved.has_failed { return }
-  var newest = read_records(Storage.get(:local, records_key) else "") else Records {}
-  newest.keep_longer(@saved.value)
-  @saved.set(newest)
+  slots.retry_save(@saved, records_key, Records {}, read_records, Records.keep_longer)
 }
 
 // Each hill gets the longer of its two bests, so neither tab's is lost or shortened.

@@ -1,6 +1,7 @@
 // How many tours the player has finished and won. It's saved apart from the tour, and outlasts it.
 import json { Json }
 import storage
+import ./slots
 
 // Each tour is kept by its id, so that no reload or second tab can count it again.
 data Tally { is_won_by_tour: Map<Text, Bool> = Map() }
@@ -16,10 +17,11 @@ pub live won = @saved.value.is_won_by_tour.count((_, is_won) => is_won)
 pub fn count(id: Str, is_won: Bool) { @saved.change(it => it.add(id, is_won)) }
 
 pub fn retry_save() {
-  if not @saved.has_failed { return }
-  var newest = json.try_decode<Tally>(Storage.get(:local, tally_key) else "") else Tally {}
-  for id, is_won in @saved.value.is_won_by_tour { newest.add(id, is_won) }
-  @saved.set(newest)
+  slots.retry_save(@saved, tally_key, Tally {}, json.try_decode<Tally>, Tally.add_all)
+}
+
+fn Tally.add_all(edit self, other: Tally) {
+  for id, is_won in other.is_won_by_tour { @add(id, is_won) }
 }
 
 fn Tally.add(edit self, id: Str, is_won: Bool) {

@@ -39,14 +39,14 @@ pub fn start(number: HillNumber) -> Bool {
   if not tour_store.is_current() { return false }
   if @is_unfinished { panic("an unfinished tour is never replaced") }
   @kept = Progress(page.uuid(), number)
-  save_all()
+  save_whole_tour()
   true
 }
 
 pub fn give_up() -> Bool {
   if not tour_store.is_current() { return false }
   @kept = none
-  save_all()
+  save_whole_tour()
   true
 }
 
@@ -57,10 +57,7 @@ pub fn note(attempt: Attempt, flown: Jump) -> Bool {
     panic("the player jumps once a round, in its conditions")
   }
 
-  save()
-
-  // This runs twice a second, and reading many bests that often would make the flight stutter.
-  if not tour_store.has_failed { unsaved.retry() }
+  save_latest_jump()
   count_if_finished()
   true
 }
@@ -72,16 +69,22 @@ fn count_if_finished() {
 pub fn move_on() -> Bool {
   if not tour_store.is_current() { return false }
   if edit @kept is some(it) { it.move_on() }
-  save_all()
+  save_whole_tour()
   true
 }
 
-fn save_all() {
+fn save_whole_tour() {
   @tour_text = @kept?.tour_text()
-  save()
-  unsaved.retry()
+  tour_store.save(texts_to_save())
+  unsaved.retry(:whole_tour_saved)
 }
 
-fn save() {
-  tour_store.save(Texts { tour: @tour_text, jump: @kept?.jump_text(page.uuid()) })
+// The rest of the tour isn't encoded again, and is written only if its own save failed.
+fn save_latest_jump() {
+  tour_store.save(texts_to_save())
+  unsaved.retry(:latest_jump_saved)
+}
+
+fn texts_to_save() -> Texts {
+  Texts { tour: @tour_text, jump: @kept?.jump_text(page.uuid()) }
 }

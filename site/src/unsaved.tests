@@ -96,7 +96,7 @@ test "a tour that couldn't be counted is counted later, beside one that another 
 }
 
 // The times by which a tab has to have saved what it holds.
-type Occasion =
+type Deadline =
   | starting_jump
   | starting_practice
   | landing_fall
@@ -104,21 +104,21 @@ type Occasion =
   | starting_tour
   | saving_in_midair
 
-// Goes from a single contest's briefing to the occasion, and makes room just before it.
-fn reach(tab: BrowserTab, occasion: Occasion, make_room: fn()) {
-  if occasion == :saving_in_midair { tab.click("Start a tour") }
-  if occasion is :starting_jump | :starting_practice | :starting_tour { make_room() }
-  tab.click(match occasion {
+// Goes from a single contest's briefing to the deadline, and makes room just before it.
+fn reach(tab: BrowserTab, deadline: Deadline, make_room: fn()) {
+  if deadline == :saving_in_midair { tab.click("Start a tour") }
+  if deadline is :starting_jump | :starting_practice | :starting_tour { make_room() }
+  tab.click(match deadline {
     :starting_jump | :landing_fall | :saving_in_midair => "Jump"
     :starting_practice | :landing_practice => "Practice with a coach"
     :starting_tour => "Start a tour"
   })
 
-  if occasion is :landing_fall | :landing_practice | :saving_in_midair {
+  if deadline is :landing_fall | :landing_practice | :saving_in_midair {
     expect has_notice(tab)
     make_room()
     point(tab, 0.99, 0.99)
-    if occasion == :saving_in_midair { wait(1s) } else { wait_for_marks(tab) }
+    if deadline == :saving_in_midair { wait(1s) } else { wait_for_marks(tab) }
   }
 }
 
@@ -134,7 +134,7 @@ fn counted_tours(tab: BrowserTab) -> Int {
 
 test "once there's room, each occasion saves all that a tab holds, and all that another has saved" {
   set_time_limit(4m)
-  (occasion, other_tab_gains) = (each(Occasion.all), each(-1, 1))
+  (deadline, other_tab_gains) = (each(Deadline.all), each(-1, 1))
 
   // A tour's last jump, on hill 4, leaves the tab holding both a best and a count.
   tab = open_saved(about_to_land_after(11))
@@ -149,7 +149,7 @@ test "once there's room, each occasion saves all that a tab holds, and all that 
 
   // This tab misses the other's second best, as one that's frozen does.
   other = held + other_tab_gains
-  reach(tab, occasion, () => {
+  reach(tab, deadline, () => {
     tab.set_storage_full(false)
     store_bests(tab, [(4, other)])
     store_bests(tab, [(7, 300), (4, other)], is_heard: false)

@@ -108,6 +108,7 @@ test "in any sideways window, no cue, gauge or notice hides the jumper or any pl
   set_time_limit(3m)
   tab = open_with_notices()
   tab.click("Practice with a coach")
+  expect tab.is_visible(css(".tour-warning"))
   places = ring_places()
   var seen = Set<Text>()
   while tab.count(css(".cue")) == 1 {
@@ -117,7 +118,7 @@ test "in any sideways window, no cue, gauge or notice hides the jumper or any pl
         tab.resize(width, height)
         expect_clear_view(tab, width, height, places)
         size = Vector { x: F64(width), y: F64(height) }
-        for notice in tab.bounding_boxes(css("#notices p, .toast, .unsaved")) {
+        for notice in tab.bounding_boxes(css("#notices p, .toast, .tour-warning")) {
           expect not places.any(ring => covers_ring(notice, size, ring))
           expect not tab.bounding_boxes(css(".hud > *")).any(part => part.overlaps(notice))
         }
