@@ -1,13 +1,17 @@
 // A ski jump that's flown with the pointer. This file picks the screen and hears the keys.
 import browser
 import icons { Icon }
+import router
 import widgets/dialog
 import widgets/toasts
 import widgets/tooltips
 import ./controls
 import ./game
+import ./other_tabs  // Importing it starts its watch.
+import ./questions
 import ./records
 import ./rules/contest { Contest }
+import ./rules/hill { read_hill_number }
 import ./sound
 import ./tour_store
 import ./touring
@@ -31,7 +35,7 @@ claim before records.offer(number, offered) {
 claim before touring.give_up() { dialog.confirm returned true }
 
 // Starting over asks first, unless no jump has counted.
-claim before game.discard_contest() {
+claim before questions.discard_contest() {
   dialog.confirm returned true or Contest.has_counted_jump returned false
 }
 
@@ -40,6 +44,12 @@ claim before tour_store.save(_) { tour_store.is_current() returned true }
 
 // The marks wait a moment, so that the landing can be seen.
 const judging_seconds = 1.0
+
+task open_tour_in_address {
+  touring.catch_up()
+  number = read_hill_number(router.query("tour") else return) else return
+  if touring.kept?.tour.number == number { game.show_tour() } else { questions.start_tour(number) }
+}
 
 // A key that's let go in another window is never reported, so this lets go of them all.
 fn interrupt() {
@@ -87,7 +97,7 @@ view Page() {
         </button>
       }
     </div>
-    if game.is_paused and not game.start_tour.running { <Paused/> }
+    if game.is_paused and not questions.start_tour.running { <Paused/> }
     if tour_store.has_failed {
       <p class="tour-warning" role="alert">"Couldn't save the tour. Keep this tab open."</p>
     }

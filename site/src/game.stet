@@ -1,8 +1,6 @@
 // The state of the page: the contest or the tour, which screen is up, and the jump that's being
 // shown.
 import router
-import storage
-import widgets/dialog
 import widgets/toasts
 import ./controls
 import ./playback { Playback }
@@ -14,7 +12,6 @@ import ./rules/hill { Hill, HillNumber, last_hill_number, read_hill_number }
 import ./rules/jump { Jump }
 import ./rules/jury
 import ./rules/moves { Moves }
-import ./tour_store
 import ./touring
 import ./unsaved
 
@@ -29,8 +26,8 @@ const resume_seconds = 1.5
 // A tour's jump is saved this often, in case the page goes without warning.
 const seconds_between_saves = 0.5
 
-var single = Contest(Hill.numbered(hill_in_address() else 1))
-var is_touring = false
+pub var single = Contest(Hill.numbered(hill_in_address() else 1))
+pub var is_touring = false
 
 // The tour, if that's what is on the screen.
 pub live tour = if @is_touring { touring.kept?.tour } else { none }
@@ -75,33 +72,7 @@ tested claim match @phase {
   :behind => @is_touring
 }
 
-task open_tour_in_address {
-  touring.catch_up()
-  number = read_hill_number(router.query("tour") else return) else return
-  if touring.kept?.tour.number == number { show_tour() } else { start_tour(number) }
-}
-
-live other_tabs = storage.watch(tour_store.tour_key, on.outside_change: check_other_tabs())
-
-// A tab that's frozen, or kept for the Back button, doesn't hear of saves.
-task check_on_return {
-  loop {
-    await Window.wait_for(["focus", "pageshow", "visibilitychange"])
-    check_other_tabs()
-  }
-}
-
-// A single contest only has to know if there's a tour to continue, so it doesn't follow each jump.
-// It waits until it's in view, since the tour may turn out to be damaged, and that has to be seen.
-fn check_other_tabs() {
-  if @is_touring {
-    if not tour_store.is_current() { fall_behind() }
-  } else if Window.is_visible() and not tour_store.is_tour_current() {
-    touring.catch_up()
-  }
-}
-
-fn fall_behind() {
+pub fn fall_behind() {
   @is_paused = false
   @phase = :behind
 }
@@ -142,65 +113,9 @@ pub fn start_contest(number: HillNumber) {
   show_briefing()
 }
 
-// Begins the single contest again. It asks first if that would throw away a jump that counted.
-pub action start_over() {
-  skip if running
-
-  // It never reaches what's saved, so it can't lose a best or change a tour.
-  claim never uses Storage
-
-  if @single.has_counted_jump() and not await agrees_to_start_over() { return }
-  discard_contest()
-}
-
-fn discard_contest() { start_contest(@single.hill.number) }
-
-fn agrees_to_start_over() -> Bool {
-  await dialog.confirm(
-    "Start {@single.hill.name} over?",
-    detail: "You'll be back in round 1, with no points. Your bests stay.",
-    accept: "Start over",
-    decline: "Keep going",
-    is_destructive: true,
-  )
-}
-
 pub fn start_on_another_hill() {
   start_contest(
     (@competition.hill.number + Random.below(last_hill_number - 1)) % last_hill_number + 1
-  )
-}
-
-// If another tour is unfinished, this opens that one, and asks whether to give it up.
-pub action start_tour(number: HillNumber) {
-  skip if running
-
-  if not @is_touring { touring.catch_up() }
-  if touring.is_unfinished {
-    show_tour()
-    if not await agrees_to_give_up("Give up, and start tour {number}") { return }
-    if not touring.give_up() { return fall_behind() }
-  }
-
-  if touring.start(number) { show_tour() } else if @is_touring { fall_behind() }
-}
-
-pub action give_up_tour() {
-  skip if running
-
-  if not await agrees_to_give_up("Give up") { return }
-  number = @competition.hill.number
-  if touring.give_up() { start_contest(number) } else { fall_behind() }
-}
-
-fn agrees_to_give_up(accept: Str) -> Bool {
-  circuit = @tour else return false
-  await dialog.confirm(
-    "Give up tour {circuit.number}?",
-    detail: "It will count as neither finished nor won. Your bests stay.",
-    accept: accept,
-    decline: "Keep my tour",
-    is_destructive: true,
   )
 }
 
@@ -214,7 +129,7 @@ pub fn continue_tour() {
 }
 
 // Opens the tour where it was left.
-fn show_tour() {
+pub fn show_tour() {
   kept = touring.kept else return
   @is_touring = true
   router.replace("?tour={kept.tour.number}")

@@ -1,5 +1,6 @@
 // What a tour adds to the briefing and the results.
 import ../game
+import ../questions
 import ../rules/tour { Target, Tour, hill_count }
 import ../touring
 
@@ -8,7 +9,7 @@ pub view TourOffer() {
     if touring.is_unfinished {
       <button on.click={game.continue_tour()}>"Continue the tour"</button>
     } else {
-      <button on.click={game.start_tour(game.competition.hill.number)}>"Start a tour"</button>
+      <button on.click={questions.start_tour(game.competition.hill.number)}>"Start a tour"</button>
     }
   </div>
 }
@@ -52,7 +53,7 @@ pub view TourExits() {
   <div class="exits">
     <button class="ghost small" on.click={game.leave_tour()}>"Single contests"</button>
     if touring.is_unfinished {
-      <button class="ghost small" on.click={game.give_up_tour()}>"Give up the tour"</button>
+      <button class="ghost small" on.click={questions.give_up_tour()}>"Give up the tour"</button>
     }
   </div>
 }

@@ -1,5 +1,6 @@
 // The screen after each hill of a tour, which at the end has the podium.
 import ../game
+import ../questions
 import ../rules/tour { Tour, hill_count }
 import ../tally
 import ./podium { Podium }
@@ -47,7 +48,7 @@ view Summary(circuit: Tour, chosen: Size?, on.choose: Size) {
       }
       <div class="actions">
         if circuit.is_over() {
-          <button class="primary" on.click={game.start_tour(circuit.next_number())}>
+          <button class="primary" on.click={questions.start_tour(circuit.next_number())}>
             "Next tour"
           </button>
         } else {
