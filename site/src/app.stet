@@ -1,4 +1,5 @@
-// A ski jump that's flown with the pointer. This file picks the screen and hears the keys.
+// A ski jump that's flown with the pointer. This file draws the screen that game.stet has picked,
+// and hears the keys.
 import browser
 import icons { Icon }
 import router
@@ -6,6 +7,7 @@ import widgets/dialog
 import widgets/toasts
 import widgets/tooltips
 import ./controls
+import ./flying
 import ./game
 import ./other_tabs  // Importing it starts its watch.
 import ./questions
@@ -15,6 +17,7 @@ import ./rules/hill { read_hill_number }
 import ./sound
 import ./tour_store
 import ./touring
+import ./turn
 import ./views/behind { Behind }
 import ./views/briefing { Briefing }
 import ./views/hud { Hud }
@@ -54,7 +57,7 @@ task open_tour_in_address {
 // A key that's let go in another window is never reported, so this lets go of them all.
 fn interrupt() {
   controls.release_all()
-  game.pause()
+  flying.pause()
 }
 
 task pause_when_away {
@@ -119,7 +122,7 @@ fn press(event: KeyEvent) {
   if not game.is_flying { return }
   match event.key {
     "ArrowUp" | "ArrowDown" | "ArrowLeft" | "ArrowRight" => controls.hold(event.key)
-    " " => if not event.repeat { game.spring() }
+    " " => if not event.repeat { turn.spring() }
     else => return
   }
 

@@ -50,15 +50,27 @@ pub fn give_up() -> Bool {
   true
 }
 
-// Keeps the place in a jump, and counts it if it has landed.
-pub fn note(attempt: Attempt, flown: Jump) -> Bool {
+// Saves a jump that's still under way.
+pub fn save_place(attempt: Attempt, flown: Jump) -> Bool {
+  require flown.outcome is none
+
+  note(attempt, flown)
+}
+
+// Counts and saves a jump that has landed, and counts the tour too if that was its last.
+pub fn record(attempt: Attempt, flown: Jump) -> Bool {
+  if not note(attempt, flown) { return false }
+  count_if_finished()
+  true
+}
+
+fn note(attempt: Attempt, flown: Jump) -> Bool {
   if not tour_store.is_current() { return false }
   if not (edit @kept is some(it) and it.note(attempt, flown)) {
     panic("the player jumps once a round, in its conditions")
   }
 
   save_latest_jump()
-  count_if_finished()
   true
 }
 

@@ -1,6 +1,7 @@
 // The card before each round, beside a replay of the jury's trial jump.
 import icons { Icon }
 import widgets/toasts
+import ../flying
 import ../game
 import ../records
 import ../rules/contest { round_count }
@@ -37,8 +38,8 @@ pub view Briefing() {
     if game.tour_target is some(target) { <TourTarget target={target}/> }
     <p class="ruling muted">{ruling(game.competition.current_round())}</p>
     <div class="actions">
-      <button class="primary" autofocus on.click={game.start_jump()}>"Jump"</button>
-      <button on.click={game.start_jump(as_practice: true)}>"Practice with a coach"</button>
+      <button class="primary" autofocus on.click={flying.start_jump()}>"Jump"</button>
+      <button on.click={flying.start_jump(as_practice: true)}>"Practice with a coach"</button>
     </div>
     if game.tour is not none {
       <TourExits/>

@@ -5,6 +5,7 @@ import ../rules/distance { Distance }
 import ../rules/flight { Motion, Spring }
 import ../rules/jump { telemark_pitch }
 import ../rules/wing { Wing, edge_width }
+import ../turn
 
 // A gauge runs from so many degrees short of the limit to so many past it.
 const gauge_short = 24.0
@@ -32,7 +33,7 @@ pub view Hud() {
 }
 
 fn cue(now: Motion) -> Str {
-  if game.resumes_in > 0.0 { return "Get ready…" }
+  if turn.current.resumes_in > 0.0 { return "Get ready…" }
   if game.shown.is_landing() {
     return if now.body.pitch >= telemark_pitch { "Hold it there" } else { "← Stand up to land" }
   }

@@ -1,11 +1,13 @@
 // The judges' marks, which come up while the player glides out.
+import ../flying
 import ../game
 import ../rules/scoring { Outcome, points_label }
+import ../turn
 
 pub view Marks(outcome: Outcome) {
   <section class="marks panel" aria-label="The judges' marks">
     <h2 role="status">"{outcome.distance.label()} · {outcome.landing.label}"</h2>
-    if game.is_new_best {
+    if turn.current.is_new_best {
       <p><span class="badge primary">"Your best on this hill"</span></p>
     }
     <dl class="facts">
@@ -17,11 +19,11 @@ pub view Marks(outcome: Outcome) {
     </dl>
     <p class="muted">{remark(outcome)}</p>
     <div class="actions">
-      if game.is_practice {
+      if turn.current.is_practice {
         <button class="primary" autofocus on.click={game.show_briefing()}>
           "Back to the contest"
         </button>
-        <button on.click={game.start_jump(as_practice: true)}>"Practice again"</button>
+        <button on.click={flying.start_jump(as_practice: true)}>"Practice again"</button>
       } else {
         <button class="primary" autofocus on.click={game.show_results()}>
           "See the standings"

@@ -1,6 +1,8 @@
 import widgets/dialog
+import ../flying
 import ../game
 import ../rules/contest { Contest, round_count }
+import ../turn
 import ./briefing { HowToFly }
 import ./start_over { StartOver }
 
@@ -8,18 +10,18 @@ import ./start_over { StartOver }
 pub view Paused() {
   <dialog.Dialog
     aria-label="Paused"
-    on.close={game.resume()}
+    on.close={flying.resume()}
     on.keydown.escape={if event.repeat { event.prevent_default() }}
   >
     <div class="stack">
       <hgroup>
         <h2>"Paused"</h2>
-        <p>{whereabouts(game.competition, game.is_practice)}</p>
+        <p>{whereabouts(game.competition, turn.current.is_practice)}</p>
       </hgroup>
       <HowToFly/>
       <div class="actions">
-        <button class="primary" autofocus on.click={game.resume()}>"Fly on"</button>
-        if game.is_practice {
+        <button class="primary" autofocus on.click={flying.resume()}>"Fly on"</button>
+        if turn.current.is_practice {
           <button on.click={game.show_briefing()}>"End practice"</button>
         }
         <StartOver/>

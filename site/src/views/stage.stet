@@ -2,6 +2,7 @@
 import browser
 import ../aim { Aim }
 import ../controls
+import ../flying
 import ../game
 import ../picture/camera { Camera }
 import ../picture/guides
@@ -13,6 +14,7 @@ import ../rules/flight { Control }
 import ../rules/jumpers { Jumper }
 import ../rules/vector { Vector }
 import ../sound
+import ../turn
 
 // A long gap between frames counts as this many seconds, so that a hiccup can't ruin a flight.
 const longest_frame = 0.2
@@ -27,7 +29,7 @@ pub view Stage() {
     role="img"
     aria-label="A ski jumper on the hill, with ribbons of air along the body and the skis"
     on.pointermove={controls.follow(event)}
-    on.pointerdown={if event.button == 0 { game.spring() }}
+    on.pointerdown={if event.button == 0 { turn.spring() }}
     on.mount={await animate(element)}
   ></canvas>
 }
@@ -40,7 +42,8 @@ fn animate(canvas: HTMLCanvasElement) {
     seconds = if is_held_still() { 0.0 } else { min((now - last_frame) / 1000.0, longest_frame) }
     last_frame = now
     clock += seconds
-    game.advance(seconds)
+    if game.phase == :briefing { game.play_trial(seconds) }
+    if game.phase == :jumping { flying.advance(seconds) }
     paint(canvas, clock)
     if game.shows_hill and not game.is_paused { sound.follow(game.shown) }
   }
@@ -58,7 +61,7 @@ fn paint(canvas: HTMLCanvasElement, clock: F64) {
   camera = Camera.following(game.shown.motion().position, size, framing(size))
   suit = if game.phase == :briefing { trial_suit } else { Jumper.you.color }
   scene.draw_hill(pen, camera, game.shown, clock)
-  if game.phase == :jumping and not game.is_practice { paint_rivalry(pen, camera) }
+  if game.phase == :jumping and not turn.current.is_practice { paint_rivalry(pen, camera) }
   scene.draw_jumper(pen, camera, game.shown, suit, clock)
   if game.is_flying { paint_guides(pen, camera) }
 }
@@ -78,10 +81,10 @@ fn paint_rivalry(pen: Pen, camera: Camera) {
 fn paint_guides(pen: Pen, camera: Camera) {
   motion = game.shown.motion()
   guides.draw_lip_target(pen, camera, motion)
-  if game.resumes_in > 0.0 and not motion.is_on_inrun() {
+  if turn.current.resumes_in > 0.0 and not motion.is_on_inrun() {
     left_at = Aim.of_pose(Control { body: motion.body.pitch, skis: motion.skis.pitch })
     guides.draw_advice(pen, camera.size, left_at, "You were here")
-  } else if motion.is_on_inrun() or game.is_practice {
+  } else if motion.is_on_inrun() or turn.current.is_practice {
     label = if motion.is_on_inrun() { "Start here" } else { "Follow me" }
     guides.draw_advice(pen, camera.size, Aim.advised(motion, game.conditions), label)
   }
