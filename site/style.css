@@ -3,15 +3,18 @@
 @palette { color: #ffa53d; gray: cool }
 
 :root {
+  /* The canvases have this color as `night`, in picture/pen.stet. */
+  --night: #0b1030;
+  --night-veil: color-mix(in srgb, var(--night) 80%, transparent);
   --radius: 0.6rem;
   --font-heading: "Iowan Old Style", "Palatino Linotype", Georgia, "Liberation Serif", serif;
 }
 
 /* The page is always dark, and its panels take their color from the night sky. */
 main.dark {
-  --background: #0b1030;
-  --card: #0b1030;
-  --popover: #0b1030;
+  --background: var(--night);
+  --card: var(--night);
+  --popover: var(--night);
   --muted-foreground: #aab4d8;
 }
 
@@ -51,13 +54,5 @@ h1, h2, h3, p { margin: 0 }
 .corner[hidden] { display: none }
 
 /* The tour couldn't be saved. This stays up in a flight, so it's thin, and the pointer goes through it. */
-.tour-warning { position: fixed; inset: 0 0 auto; background: #ffe45c; color: #0b1030; font-size: 0.75rem; font-weight: 600; line-height: 1.1rem; text-align: center; pointer-events: none }
+.tour-warning { position: fixed; inset: 0 0 auto; background: #ffe45c; color: var(--night); font-size: 0.75rem; font-weight: 600; line-height: 1.1rem; text-align: center; pointer-events: none }
 .corner:has(~ .tour-warning) { top: 1.5rem }
-
-/* In a sideways flight, notices keep to the bottom, between the places of the coach's ring. */
-@media (orientation: landscape) and (min-width: 568px) {
-  .flying .toasts { --toasts-inset: auto 24% clamp(0.3rem, 50vh - 12rem, 4.5rem) calc(31.6% + 2.5rem) }
-  .flying ~ #notices { inset: auto 24% 0.3rem calc(31.6% + 2.5rem) }
-  .flying ~ #notices, .flying .toasts { width: auto; margin: 0; padding: 0; translate: none }
-  .flying ~ #notices p, .flying .toast { padding: 0.3rem 0.7rem; font-size: 0.75rem }
-}

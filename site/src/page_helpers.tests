@@ -74,7 +74,7 @@ pub fn fly_well(tab: BrowserTab) {
 }
 
 // Jumps untouched, and gives each color that passes under the jumper as they glide out, in the
-// order that they first show.
+// order that they first show. `jump_framing` puts the boots at (264, 264).
 pub fn colors_glided_over(tab: BrowserTab) -> List<TestColor> {
   tab.click("Jump")
   wait_for_marks(tab)

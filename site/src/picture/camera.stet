@@ -4,6 +4,9 @@ import ../rules/vector { Vector }
 // The point `focus` on the hill is drawn at `anchor`, with `scale` pixels to a meter.
 pub data Camera { size: Vector, focus: Vector, anchor: Vector, scale: F64 }
 
+// Where the player's boots are in a jump, as shares of the window. views/hud.css leaves room there.
+pub const jump_framing = Vector { x: 0.33, y: 0.44 }
+
 // Follows a jumper, and closes in as they near the lip. `framing` is where they are on the screen,
 // as shares of its width and height.
 pub fn Camera.following(position: Vector, size: Vector, framing: Vector) -> Camera {

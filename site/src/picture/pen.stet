@@ -5,7 +5,7 @@ import ../rules/vector { Vector }
 
 pub type Pen = CanvasRenderingContext2D
 
-// The color of the page's panels.
+// The color of the page's panels, which is `--night` in style.css.
 pub const night = "#0b1030"
 
 // Sizes the canvas for the screen's density, and returns a pen that works in CSS pixels.

@@ -1,5 +1,6 @@
 import ../playback { Playback }
 import ../rules/hill { Hill }
+import ./camera { jump_framing }
 
 test "a rival is drawn level with a player who flies just as they did, and stays where they land" {
   held = Round(Hill.numbered(1), 0, 14)
@@ -23,7 +24,7 @@ test "wherever the rivals are, their names are clear of the ribbons and of each 
   decimeters: Offsets,
 ) {
   size = Vector { x: F64(width), y: F64(height) }
-  camera = Camera.following(Vector { x: 50.0 }, size, Vector { x: 0.33, y: 0.44 })
+  camera = Camera.following(Vector { x: 50.0 }, size, jump_framing)
   lens = figure.close_up(camera, camera.focus)
   var spots = List<Vector>()
   for (x, y) in decimeters {
@@ -44,7 +45,7 @@ test "wherever the rivals are, their names are clear of the ribbons and of each 
 
 test "a name that's moved out of the way stays on a phone's screen" {
   size = each(Vector { x: 320.0, y: 900.0 }, Vector { x: 568.0, y: 320.0 })
-  camera = Camera.following(Vector { x: 50.0 }, size, Vector { x: 0.33, y: 0.44 })
+  camera = Camera.following(Vector { x: 50.0 }, size, jump_framing)
   spot = name_spot(camera, camera.anchor - Vector { y: 20.0 }, [], true)
   expect camera.anchor.x < spot.x < size.x - 27.0 and spot.y == camera.anchor.y
 

@@ -18,8 +18,8 @@ canvas { display: block; width: 100%; height: clamp(26rem, min(100dvh - 17rem, 1
    the dots keep the colors of its lines. */
 @media (forced-colors: active) {
   canvas, .dot { forced-color-adjust: none }
-  canvas { background: #0b1030; box-shadow: 0 0 0 0.25rem #0b1030 }
-  .dot { box-shadow: 0 0 0 1px #0b1030 }
+  canvas { background: var(--night); box-shadow: 0 0 0 0.25rem var(--night) }
+  .dot { box-shadow: 0 0 0 1px var(--night) }
 }
 
 .account { grid-area: account }

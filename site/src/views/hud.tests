@@ -1,13 +1,12 @@
 import test_tabs { BoundingBox, BrowserTab, becomes_true, css, wait }
 import ../aim { Aim }
 import ../page_helpers { open_game, open_with_notices, text_of, wait_for_marks }
-import ../picture/camera { Camera }
+import ../picture/camera { Camera, jump_framing }
 import ../picture/figure
 import ../rules/contest { Contest }
 import ../rules/flight_helpers { Hand, Venue, fly_untouched }
 import ../rules/hill { Hill }
 import ../rules/vector { Vector }
-import ./stage { jump_framing }
 
 with test_tabs
 

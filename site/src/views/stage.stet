@@ -4,7 +4,7 @@ import ../aim { Aim }
 import ../controls
 import ../flying
 import ../game
-import ../picture/camera { Camera }
+import ../picture/camera { Camera, jump_framing }
 import ../picture/guides
 import ../picture/pen { Pen, pen_for }
 import ../picture/rivals
@@ -19,9 +19,6 @@ import ../turn
 // A long gap between frames counts as this many seconds, so that a hiccup can't ruin a flight.
 const longest_frame = 0.2
 const trial_suit = "#b9c6f2"
-
-// Where the player's boots are, as shares of the window.
-pub const jump_framing = Vector { x: 0.33, y: 0.44 }
 
 pub view Stage() {
   <canvas

@@ -5,8 +5,8 @@ import ../page_helpers {
 
 with test_tabs
 
-// In the tests' window the jumper's boots are at (264, 264). These are the colors up or down a
-// column of pixels a little ahead of them.
+// In the tests' window, `jump_framing` puts the jumper's boots at (264, 264). These are the colors
+// up or down a column of pixels a little ahead of them.
 fn column(tab: BrowserTab, from: F64, step: F64) -> List<TestColor> {
   List.filled_by(45, i => tab.color_at(css(".stage"), 320.0, from + step * F64(i)))
 }
